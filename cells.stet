@@ -1,0 +1,15 @@
+// Rows of memory cells, and the word-wide operations on them.
+
+import u128 { U128 }
+
+// Cell i is bit i, and passes a head before cell i + 1 does. A blank cell is 0.
+pub type Cells = U128
+
+// A position in a row of cells, or just past its end.
+pub type Place = Int where 0 <= it <= 128
+
+// Returns a row whose first `count` cells are 1.
+pub inline fn ones(count: Place) -> Cells { u128.max_value.shl(count).bit_not() }
+
+// Returns the first `count` cells, and leaves the rest blank.
+pub inline fn first(row: Cells, count: Place) -> Cells { row.bit_and(ones(count)) }

@@ -1,0 +1,42 @@
+// A slow and obvious version of the package, which works on one cell at a time. It calls none of
+// the package's code.
+
+import u128 { U128 }
+
+pub fn unpack(row: U128, size: Int) -> List<Bool> {
+  List.filled_by(size, i => row.shr(i).low & 1 == 1)
+}
+
+pub fn pack(bits: [Bool]) -> U128 {
+  var row = u128.zero
+  for bit in reverse bits { row = row.shl(1).bit_or(U128 { low: u64(Int(bit)) }) }
+  row
+}
+
+// Reads cells such as "0110", first cell first.
+pub fn row(text: Str) -> U128 { pack(text.bytes.map(digit => digit == '1')) }
+
+pub fn longest_run(bits: [Bool]) -> Int {
+  var longest = 0, run = 0
+  for i, bit in bits {
+    run = if i > 0 and bit == bits[i - 1] { run + 1 } else { 1 }
+    longest = max(longest, run)
+  }
+
+  longest
+}
+
+// Counts the words of this size that end in 1 and have no longer run, by the length of the run that
+// each begins with.
+pub fn count_words(size: Int, max_run: Int) -> i128 {
+  var by_run: List<i128> = [1]
+  for _ in 1..size {
+    by_run.insert(0, by_run.sum())
+    by_run.truncate(max_run)
+  }
+
+  by_run.sum()
+}
+
+// Keeps the low bits of a generated number.
+pub fn fit(number: u64, data_bits: Int) -> u64 { number & (u64.max_value() >> (64 - data_bits)) }

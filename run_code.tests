@@ -1,0 +1,70 @@
+import random
+import ./model
+
+type TestedLimit = Int where 2 <= it <= 70
+
+fn expect_round_trip(code: RunCode, data: u64) {
+  word = code.encode(data)
+  expect word.bit_width() == code.word_size
+  expect model.longest_run(model.unpack(word, code.word_size)) <= code.max_run
+  expect code.decode(word) == data
+}
+
+test "the code, worked by hand" {
+  // The ties weigh 1, 2, 3 and 5.
+  code = RunCode.new(3, 2)
+  words = ["10101", "00101", "01101", "01001", "11001", "01011", "11011", "10011"]
+  for data, word in words { expect code.encode(u64(data)) == model.row(word) }
+}
+
+test "any data comes back from a word with no long run" (
+  data_bits: DataBits,
+  max_run: TestedLimit,
+  seed: u64,
+) {
+  code = RunCode.new(data_bits, max_run)
+  var rng = random.new(seed)
+  for data in [0, code.max_data, model.fit(seed, data_bits)] { expect_round_trip(code, data) }
+  for _ in 0..20 { expect_round_trip(code, model.fit(rng.next(), data_bits)) }
+}
+
+test "a limit beyond the size of a word changes nothing more" {
+  code = RunCode.new(64, Int.max_value())
+  expect code.word_size == 65
+  for data in [0, 1, u64.max_value()] { expect_round_trip(code, data) }
+}
+
+test "of all short rows, only the encoded words are decoded" {
+  code = RunCode.new(each(1..=7), each(2..=8))
+  var decoded = 0
+  for low in 0..2 << code.word_size {
+    row = Cells { low: u64(low) }
+    data = code.decode(row) else continue
+    expect code.encode(data) == row
+    expect_round_trip(code, data)
+    decoded += 1
+  }
+
+  expect decoded == Int(code.max_data) + 1
+}
+
+test "a long word with a flipped cell is decoded only if it's another encoded word" (
+  max_run: TestedLimit,
+  data: u64,
+) {
+  code = RunCode.new(64, max_run)
+  word = code.encode(data)
+  for place in 0..128 {
+    damaged = word.bit_xor(Cells { low: 1 }.shl(place))
+    if code.decode(damaged) is some(other) { expect code.encode(other) == damaged }
+  }
+}
+
+test "no shorter word could hold the data" {
+  max_run = each(2, 3, 4, 5, 6, 7, 8, 32, 63, 64, 65)
+  for data_bits in 1..=64 {
+    size = RunCode.new(data_bits, max_run).word_size
+    needed = i128(1) << data_bits
+    expect model.count_words(size - 1, max_run) < needed <= model.count_words(size, max_run)
+  }
+}
