@@ -1,0 +1,82 @@
+// How words are encoded on a track, and where its heads stand.
+
+import ./cells { Cells }
+import ./run_code { DataBits, RunCode, RunLimit }
+
+pub type Layout {
+  code: RunCode,
+  pub readonly heads: Size,
+  // The distance in cells from each head to the next.
+  pub readonly spacing: Size,
+}
+  // Every Layout can be mended: the first head and the last never slip inside the same run.
+  claim @heads >= 2 and @code.max_run <= (@heads - 1) * @spacing <= max_span
+
+// The distance from the first head to the last is a Size, like the length of anything in memory.
+const max_span = 1 << 56
+
+pub type SetupError =
+  | data_bits_out_of_range
+  | run_limit_too_small
+  | too_few_heads
+  | spacing_too_small(Int)  // This has the least spacing that would do.
+  | span_too_large
+
+SetupError is Shown {
+  fn text(self) -> Text {
+    match self {
+      :data_bits_out_of_range => "a word holds from 1 to 64 bits of data"
+      :run_limit_too_small => "a word can't hold data unless max_run is at least 2"
+      :too_few_heads => "it takes at least 2 heads to repair a slip"
+      :spacing_too_small(least) => "the heads have to be at least {least} cells apart"
+      :span_too_large => "the first and last heads are more than 2^56 cells apart"
+    }
+  }
+}
+
+pub data TooWide { max_data: u64 }
+
+TooWide is Shown {
+  fn text(self) -> Text {
+    "a word of this layout can't hold a number above {@max_data}"
+  }
+}
+
+// Sets up words that hold `data_bits` bits with no run longer than `max_run`, to be read by `heads`
+// heads that stand `spacing` cells apart. It fails unless the first head and the last are at least
+// `max_run` cells apart. If they were closer, every head could lose a bit from the same run, and
+// nothing would show which run that was.
+pub fn Layout.new(data_bits: Int, max_run: Int, heads: Int, spacing: Int) -> Layout
+    fails SetupError {
+  claim succeeds
+    == (1 <= data_bits <= 64 and heads >= 2 and 2 <= max_run <= (heads - 1) * spacing <= 1 << 56)
+
+  claim if succeeds {
+    result.max_run() == max_run and result.heads == heads and result.spacing == spacing
+  }
+
+  bits = DataBits.of(data_bits) else fail :data_bits_out_of_range
+  limit = RunLimit.of(max_run) else fail :run_limit_too_small
+  if heads < 2 { fail :too_few_heads }
+  span = i128(heads - 1) * spacing
+  if span < max_run { fail :spacing_too_small(max_run.ceil_div(heads - 1)) }
+  if span > max_span { fail :span_too_large }
+  Layout { code: RunCode.new(bits, limit), heads, spacing }
+}
+
+pub fn Layout.max_run(self) -> Int { @code.max_run }
+
+// The largest number that a word holds.
+pub fn Layout.max_data(self) -> u64 { @code.max_data }
+
+// The number of cells in an encoded word.
+pub fn Layout.word_size(self) -> Size { @code.word_size }
+
+// Returns the word that stores this data, in the first `word_size()` cells.
+pub fn Layout.encode(self, data: u64) -> Cells fails TooWide {
+  if data > @code.max_data { fail TooWide { max_data: @code.max_data } }
+  @code.encode(data)
+}
+
+// Returns the data in an undamaged word, or none if `encode` never returns these cells.
+pub fn Layout.decode(self, word: Cells) -> u64? { @code.decode(word) }
