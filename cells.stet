@@ -13,3 +13,8 @@ pub inline fn ones(count: Place) -> Cells { u128.max_value.shl(count).bit_not() 
 
 // Returns the first `count` cells, and leaves the rest blank.
 pub inline fn first(row: Cells, count: Place) -> Cells { row.bit_and(ones(count)) }
+
+// Returns the cells of `before` up to `place`, and those of `after` from there on.
+pub inline fn splice(before: Cells, after: Cells, place: Place) -> Cells {
+  after.bit_xor(first(before.bit_xor(after), place))
+}

@@ -72,6 +72,13 @@ pub fn Layout.max_data(self) -> u64 { @code.max_data }
 // The number of cells in an encoded word.
 pub fn Layout.word_size(self) -> Size { @code.word_size }
 
+// The number of samples that each head takes of a word: a blank, the word and another blank. It's
+// also the distance from one word to the next.
+pub fn Layout.reading_size(self) -> Size { @code.word_size + 2 }
+
+// The number of shifts that it takes for every head to read a word.
+pub fn Layout.shifts_per_read(self) -> Int { @reading_size() + (@heads - 1) * @spacing }
+
 // Returns the word that stores this data, in the first `word_size()` cells.
 pub fn Layout.encode(self, data: u64) -> Cells fails TooWide {
   if data > @code.max_data { fail TooWide { max_data: @code.max_data } }

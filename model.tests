@@ -40,3 +40,45 @@ pub fn count_words(size: Int, max_run: Int) -> i128 {
 
 // Keeps the low bits of a generated number.
 pub fn fit(number: u64, data_bits: Int) -> u64 { number & (u64.max_value() >> (64 - data_bits)) }
+
+// A shift that moves the track `extra` cells too far.
+pub data Fault { shift: Int, extra: Int }
+
+// Moves the tape one shift at a time, and returns the `size` samples that each head takes, starting
+// when cell `start` should reach it.
+pub fn sweep(
+  tape: [Bool],
+  start: Int,
+  size: Int,
+  heads: Int,
+  spacing: Int,
+  faults: [Fault],
+) -> List<U128> {
+  var samples = List.filled(heads, List<Bool>()), position = start - 1
+  for shift in 0..size + (heads - 1) * spacing {
+    position += 1
+    for fault in faults {
+      if fault.shift == shift { position += fault.extra }
+    }
+
+    for head in 0..heads {
+      if shift >= head * spacing and samples[head].size < size {
+        samples[head].push(tape.get(position - head * spacing) else false)
+      }
+    }
+  }
+
+  samples.map(pack)
+}
+
+// Lays words along a tape, with a blank on each side of each.
+pub fn tape(words: [U128], word_size: Int) -> List<Bool> {
+  var cells = List<Bool>()
+  for word in words {
+    cells.push(false)
+    cells.append(unpack(word, word_size))
+    cells.push(false)
+  }
+
+  cells
+}

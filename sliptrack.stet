@@ -4,8 +4,11 @@ pub module
 
 import ./cells
 import ./layout
+import ./track
 
 pub type Cells = cells.Cells
 pub type Layout = layout.Layout
 pub type SetupError = layout.SetupError
+pub type Slip = track.Slip
 pub type TooWide = layout.TooWide
+pub type Track = track.Track

@@ -1,0 +1,85 @@
+// A simulated track, whose words slide past fixed heads and sometimes slip.
+//
+// Each word lies in a slot, between two blank cells. Head 0 meets it first, and each other head
+// `spacing` shifts after the one before. A head takes a sample after each shift, for as long as the
+// slot should be under it. So shift t of a read should bring cell t - h * spacing to head h.
+
+import u128
+import ./cells { Cells }
+import ./layout { Layout, TooWide }
+
+// A shift that goes wrong. It has that shift's number, from 0 to below `shifts_per_read()`.
+pub type Slip =
+  | skip(Size)    // The track moves two cells, so each head misses one.
+  | repeat(Size)  // The track stays still, so each head reads a cell twice.
+
+pub type Track {
+  pub readonly layout: Layout,
+  slots: List<Cells>,
+  // How many cells the track is ahead of where it should be. Only a simulation can know this, so
+  // the repair never looks at it.
+  pub readonly offset: Int = 0,
+}
+
+// Makes a track of `size` words, which all hold 0.
+pub fn Track.new(take layout: Layout, size: Size) -> Track {
+  zero = layout.encode(0) catch _ { panic("every layout can hold 0") }
+  Track { layout, slots: List.filled(size, zero.shl(1)) }
+}
+
+pub fn Track.size(self) -> Size { @slots.size }
+
+// Stores data in a word. Writes are simulated as exact, even if the track is out of line.
+pub fn Track.write(edit self, index: Int, data: u64) fails TooWide {
+  require 0 <= index < @size()
+
+  @slots[index] = @layout.encode(data).shl(1)
+}
+
+// Moves the track forward by exactly this many cells, or back if it's negative.
+pub fn Track.shift(edit self, distance: Int) { @offset += distance }
+
+// Slides a word past the heads, and returns what each of them saw. The track is left as far out of
+// line as the slips put it.
+pub fn Track.sense(edit self, index: Int, slips: [Slip] = []) -> List<Cells> {
+  require 0 <= index < @size()
+  require slips.all(slip => slip.shift_number() < @layout.shifts_per_read())
+
+  var readings = List.filled(@layout.heads, @view(index))
+  for slip in slips.sorted_by(slip => slip.shift_number()) {
+    @offset += slip.distance()
+    slipped = @view(index)
+    for head, edit reading in readings {
+      // A slip may come before this head's first sample, or after its last.
+      taken = (slip.shift_number() - head * @layout.spacing).clamp(0, @layout.reading_size())
+      reading = cells.splice(reading, slipped, taken)
+    }
+  }
+
+  readings
+}
+
+// Returns what a head would read for this word if the track didn't slip any further.
+fn Track.view(self, index: Int) -> Cells {
+  if @offset == 0 { return @slots[index] }
+  size = @layout.reading_size()
+  start = index + @offset.floor_div(size)
+  missed = @offset.floor_mod(size)
+  cells.first(@slot(start).shr(missed).bit_or(@slot(start + 1).shl(size - missed)), size)
+}
+
+// The track is blank before its first word and after its last.
+fn Track.slot(self, index: Int) -> Cells { @slots.get(index) else u128.zero }
+
+fn Slip.shift_number(self) -> Size {
+  match self {
+    :skip(number) | :repeat(number) => number
+  }
+}
+
+fn Slip.distance(self) -> Int {
+  match self {
+    :skip(_) => 1
+    :repeat(_) => -1
+  }
+}

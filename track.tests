@@ -1,0 +1,61 @@
+import ./model
+import ./run_code { DataBits }
+
+type Heads = Int where 2 <= it <= 5
+type Spacing = Int where 2 <= it <= 12
+type Faults = List<(Bool, u16)> where it.size <= 4
+
+test "each head sees the same slip at a different place" {
+  var track = Track.new(Layout.new(3, 2, 2, 2), 1)
+  track.write(0, 4)
+  expect track.sense(0) == [model.row("0110010"), model.row("0110010")]
+
+  // Head 0 misses cell 5, and head 1 misses cell 3.
+  expect track.sense(0, [:skip(5)]) == [model.row("0110000"), model.row("0110100")]
+  expect track.offset == 1
+
+  // Head 0 reads cell 3 twice, and head 1 reads cell 1 twice.
+  track.shift(-1)
+  expect track.sense(0, [:repeat(4)]) == [model.row("0110001"), model.row("0111001")]
+  expect track.offset == -1
+}
+
+test "the heads see what they would on a tape that moves a cell at a time" (
+  data_bits: DataBits,
+  heads: Heads,
+  spacing: Spacing,
+  numbers: [u64; 3],
+  offset: i8,
+  drawn: Faults,
+) {
+  layout = Layout.new(data_bits, spacing, heads, spacing)
+  words = numbers.map(number => layout.encode(model.fit(number, data_bits)))
+  tape = model.tape(words, layout.word_size())
+  size = layout.word_size() + 2
+
+  var slips = List<Slip>(), faults = List<model.Fault>()
+  for (is_skip, number) in drawn {
+    shift = Int(number) % layout.shifts_per_read()
+    slips.push(if is_skip { :skip(shift) } else { :repeat(shift) })
+    faults.push(model.Fault { shift, extra: if is_skip { 1 } else { -1 } })
+  }
+
+  var track = Track.new(layout, 3)
+  for index, number in numbers { track.write(index, model.fit(number, data_bits)) }
+  track.shift(offset)
+  var ahead = Int(offset)
+  for index in 0..3 {
+    expected = model.sweep(tape, index * size + ahead, size, heads, spacing, faults)
+    expect track.sense(index, slips) == expected
+    ahead += faults.sum(fault => fault.extra)
+    expect track.offset == ahead
+  }
+}
+
+test "a write that's refused leaves the word as it was" {
+  var track = Track.new(Layout.new(8, 3, 2, 3), 1)
+  track.write(0, 77)
+  before = track.sense(0)
+  expect track.write(0, 256) fails TooWide { .. }
+  expect track.sense(0) == before
+}
