@@ -1,6 +1,7 @@
 // How words are encoded on a track, and where its heads stand.
 
 import ./cells { Cells }
+import ./repair
 import ./run_code { DataBits, RunCode, RunLimit }
 
 pub type Layout {
@@ -39,6 +40,23 @@ pub data TooWide { max_data: u64 }
 TooWide is Shown {
   fn text(self) -> Text {
     "a word of this layout can't hold a number above {@max_data}"
+  }
+}
+
+pub data Mended {
+  data: u64,
+  // The shift that puts the track back in line: -1 after a skip, 1 after a repeat, and otherwise 0.
+  correction: Int,
+}
+
+pub type ReadError = wrong_number_of_readings | beyond_repair
+
+ReadError is Shown {
+  fn text(self) -> Text {
+    match self {
+      :wrong_number_of_readings => "there has to be one reading for each head"
+      :beyond_repair => "no word gives these readings with one slip or none"
+    }
   }
 }
 
@@ -87,3 +105,15 @@ pub fn Layout.encode(self, data: u64) -> Cells fails TooWide {
 
 // Returns the data in an undamaged word, or none if `encode` never returns these cells.
 pub fn Layout.decode(self, word: Cells) -> u64? { @code.decode(word) }
+
+// Recovers a word's data from what the heads saw, and says how to put the track back in line. The
+// readings are in the order in which the heads meet the word, and have `reading_size()` cells each.
+pub fn Layout.mend(self, readings: [Cells]) -> Mended fails ReadError {
+  if readings.size != @heads { fail :wrong_number_of_readings }
+  (leading, trailing) = (readings[0], readings[@heads - 1])
+  offset = repair.offset_shown(trailing, @reading_size())
+  slot = repair.fill_gap(leading, trailing, offset)
+  if slot.low & 1 != 0 { fail :beyond_repair }
+  data = @code.decode(slot.shr(1)) else fail :beyond_repair
+  Mended { data, correction: -offset }
+}

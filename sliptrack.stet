@@ -8,6 +8,8 @@ import ./track
 
 pub type Cells = cells.Cells
 pub type Layout = layout.Layout
+pub type Mended = layout.Mended
+pub type ReadError = layout.ReadError
 pub type SetupError = layout.SetupError
 pub type Slip = track.Slip
 pub type TooWide = layout.TooWide

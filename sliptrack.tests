@@ -39,3 +39,74 @@ test "data that's too wide is refused, and isn't cut short" {
 test "a word of zeros is stored with no runs at all" {
   expect Layout.new(4, 3, 2, 3).encode(0) == model.row("010101")
 }
+
+// What the heads read when `word` is alone on the model's tape.
+fn readings_of(layout: Layout, word: Cells, faults: [model.Fault]) -> List<Cells> {
+  tape = model.tape([word], layout.word_size())
+  model.sweep(tape, 0, tape.size, layout.heads, layout.spacing, faults)
+}
+
+// Every way to read a word with one slip or none, and what mending it should give.
+fn single_slips(layout: Layout, data: u64) -> List<(List<Cells>, Mended)> {
+  word = layout.encode(data)
+  var cases = List<(List<Cells>, Mended)>()
+  cases.push((readings_of(layout, word, []), Mended { data, correction: 0 }))
+  last_shift = layout.word_size() + 1 + (layout.heads - 1) * layout.spacing
+  for shift in 0..=last_shift {
+    for extra in [-1, 1] {
+      // A skip in the very last shift passes over blanks alone, so no head can see it.
+      correction = if shift == last_shift and extra == 1 { 0 } else { -extra }
+      readings = readings_of(layout, word, [model.Fault { shift, extra }])
+      cases.push((readings, Mended { data, correction }))
+    }
+  }
+
+  cases
+}
+
+fn tightest(data_bits: Int, max_run: Int, heads: Int) -> Layout {
+  Layout.new(data_bits, max_run, heads, max_run.ceil_div(heads - 1))
+}
+
+test "every slip in every short word is mended" {
+  layout = tightest(each(1, 2, 6), each(2..=5), each(2, 3))
+  for data in 0..=layout.max_data() {
+    for (readings, mended) in single_slips(layout, data) { expect layout.mend(readings) == mended }
+  }
+}
+
+test "heads that are farther apart than a word is long can still mend it" {
+  layout = Layout.new(4, 3, each(2, 3), 20)
+  for (readings, mended) in single_slips(layout, u64(each(0..16))) {
+    expect layout.mend(readings) == mended
+  }
+}
+
+type Heads = Int where 2 <= it <= 4
+type Limit = Int where 2 <= it <= 66
+
+test "every slip in a word of 64 bits is mended" (max_run: Limit, heads: Heads, data: u64) {
+  layout = tightest(64, max_run, heads)
+  for (readings, mended) in single_slips(layout, data) { expect layout.mend(readings) == mended }
+}
+
+test "heads that were one cell closer couldn't tell two words apart" {
+  max_run = each(2..=4)
+  layout = tightest(7, max_run, 2)
+  size = layout.reading_size()
+  var sources = Map<List<Cells>, u64>(), is_ambiguous = false
+  for data in 0..=layout.max_data() {
+    tape = model.tape([layout.encode(data)], layout.word_size())
+    for shift in 0..size {
+      readings = model.sweep(tape, 0, size, 2, max_run - 1, [model.Fault { shift, extra: 1 }])
+      if sources.get_or_insert(readings, data) != data { is_ambiguous = true }
+    }
+  }
+
+  expect is_ambiguous
+}
+
+test "there has to be a reading for each head" {
+  expect tightest(8, 4, 3)
+    .mend(List.filled(each(0, 2, 4), Cells {})) fails :wrong_number_of_readings
+}

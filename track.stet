@@ -6,7 +6,7 @@
 
 import u128
 import ./cells { Cells }
-import ./layout { Layout, TooWide }
+import ./layout { Layout, Mended, ReadError, TooWide }
 
 // A shift that goes wrong. It has that shift's number, from 0 to below `shifts_per_read()`.
 pub type Slip =
@@ -38,6 +38,15 @@ pub fn Track.write(edit self, index: Int, data: u64) fails TooWide {
 
 // Moves the track forward by exactly this many cells, or back if it's negative.
 pub fn Track.shift(edit self, distance: Int) { @offset += distance }
+
+// Reads a word, mends it and applies the corrective shift. If it fails, the track stays where the
+// slips left it.
+pub fn Track.read(edit self, index: Int, slips: [Slip] = []) -> Mended fails ReadError {
+  readings = @sense(index, slips)
+  mended = @layout.mend(readings)
+  @shift(mended.correction)
+  mended
+}
 
 // Slides a word past the heads, and returns what each of them saw. The track is left as far out of
 // line as the slips put it.

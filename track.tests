@@ -59,3 +59,46 @@ test "a write that's refused leaves the word as it was" {
   expect track.write(0, 256) fails TooWide { .. }
   expect track.sense(0) == before
 }
+
+type Word = Int where 0 <= it < 3
+type Step = write(Word, u64) | read(Word) | read_with_skip(Word, u16) | read_with_repeat(Word, u16)
+
+test "a track that slips once in a read acts like a plain list" (
+  data_bits: DataBits,
+  spacing: Spacing,
+  steps: List<Step>,
+) {
+  var track = Track.new(Layout.new(data_bits, 2 * spacing, 3, spacing), 3)
+  var stored = [u64(0); 3]
+  shifts = track.layout.shifts_per_read()
+  for step in steps {
+    match step {
+      :write(index, number) => {
+        stored[index] = model.fit(number, data_bits)
+        track.write(index, stored[index])
+      }
+      :read(index) => expect track.read(index) == Mended { data: stored[index], correction: 0 }
+      :read_with_skip(index, number) => {
+        // The next test has the last shift.
+        slip = Slip.skip(Int(number) % (shifts - 1))
+        expect track.read(index, [slip]) == Mended { data: stored[index], correction: -1 }
+      }
+      :read_with_repeat(index, number) => {
+        slip = Slip.repeat(Int(number) % shifts)
+        expect track.read(index, [slip]) == Mended { data: stored[index], correction: 1 }
+      }
+    }
+
+    expect track.offset == 0
+  }
+}
+
+test "a skip after the whole word has passed is corrected by the next read" (a: u64, b: u64) {
+  var track = Track.new(Layout.new(64, 6, 2, 6), 2)
+  track.write(0, a)
+  track.write(1, b)
+  last_shift = track.layout.shifts_per_read() - 1
+  expect track.read(0, [:skip(last_shift)]) == Mended { data: a, correction: 0 }
+  expect track.read(1) == Mended { data: b, correction: -1 }
+  expect track.offset == 0
+}

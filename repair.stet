@@ -1,0 +1,37 @@
+// Lines up what the heads read, and fills one head's gap from another's reading.
+//
+// A reading covers a slot: a blank, a word that ends in 1, and another blank. It's right up to the
+// place where the track slipped, and out by one cell from there on. That place is earlier for the
+// trailing head than for the leading one. So in between, the leading head is still right while the
+// trailing head is already out. No run is long enough to cover that stretch, so the two disagree
+// somewhere in it. Up to there the slot is what the leading head read, and after that it's what the
+// trailing head read, moved by one cell.
+
+import ./cells { Cells }
+
+// How far the track has got ahead: 1 after a skip, and -1 after a repeat.
+pub type Offset = Int where -1 <= it <= 1
+
+pub type ReadingSize = Int where 4 <= it <= 95
+
+// Tells a skip from a repeat by where the trailing head saw the end mark. Comparing the heads isn't
+// enough for that, since in 010101 the two kinds of slip look alike.
+pub inline fn offset_shown(trailing: Cells, size: ReadingSize) -> Offset {
+  (size - 1 - trailing.bit_width()).sign()
+}
+
+// Returns the slot that the two heads were reading, if the track slipped just once.
+pub inline fn fill_gap(leading: Cells, trailing: Cells, offset: Offset) -> Cells {
+  if offset == 0 { return trailing }
+  aligned = moved(trailing, -offset)
+
+  // They only agree if the track slipped before the trailing head reached the word.
+  if leading == trailing { return aligned }
+  disagreement = leading.bit_xor(trailing).trailing_zeros()
+  cells.splice(leading, aligned, disagreement + 1)
+}
+
+// Returns the row as it's read on a track that's this far ahead.
+inline fn moved(row: Cells, offset: Offset) -> Cells {
+  if offset > 0 { row.shr(1) } else if offset < 0 { row.shl(1) } else { row }
+}
