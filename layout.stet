@@ -108,12 +108,16 @@ pub fn Layout.decode(self, word: Cells) -> u64? { @code.decode(word) }
 
 // Recovers a word's data from what the heads saw, and says how to put the track back in line. The
 // readings are in the order in which the heads meet the word, and have `reading_size()` cells each.
+// It fails unless some word gives exactly these readings with one slip or none.
 pub fn Layout.mend(self, readings: [Cells]) -> Mended fails ReadError {
   if readings.size != @heads { fail :wrong_number_of_readings }
   (leading, trailing) = (readings[0], readings[@heads - 1])
   offset = repair.offset_shown(trailing, @reading_size())
   slot = repair.fill_gap(leading, trailing, offset)
-  if slot.low & 1 != 0 { fail :beyond_repair }
+  if slot.low & 1 != 0 or not repair.explains(slot, offset, readings, @spacing) {
+    fail :beyond_repair
+  }
+
   data = @code.decode(slot.shr(1)) else fail :beyond_repair
   Mended { data, correction: -offset }
 }

@@ -31,6 +31,30 @@ pub inline fn fill_gap(leading: Cells, trailing: Cells, offset: Offset) -> Cells
   cells.splice(leading, aligned, disagreement + 1)
 }
 
+// Whether one slip, in the same shift for every head, turns this slot into these readings. With an
+// offset of 0, it's whether they all equal the slot.
+pub inline fn explains(slot: Cells, offset: Offset, readings: [Cells], spacing: Size) -> Bool {
+  if offset == 0 { return readings.all(reading => reading == slot) }
+  slipped = moved(slot, offset)
+
+  // Each head narrows down the shifts in which the slip can have happened. It came after the last
+  // cell that doesn't match the slipped slot, and no later than the first that doesn't match the
+  // slot itself.
+  var earliest = 0, latest = Int.max_value()
+  for head, reading in readings {
+    delay = head * spacing
+    if reading != slipped {
+      earliest = max(earliest, delay + reading.bit_xor(slipped).bit_width())
+    }
+
+    if reading != slot {
+      latest = min(latest, delay + reading.bit_xor(slot).trailing_zeros())
+    }
+  }
+
+  earliest <= latest
+}
+
 // Returns the row as it's read on a track that's this far ahead.
 inline fn moved(row: Cells, offset: Offset) -> Cells {
   if offset > 0 { row.shr(1) } else if offset < 0 { row.shl(1) } else { row }

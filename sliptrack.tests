@@ -110,3 +110,59 @@ test "there has to be a reading for each head" {
   expect tightest(8, 4, 3)
     .mend(List.filled(each(0, 2, 4), Cells {})) fails :wrong_number_of_readings
 }
+
+fn outcome(layout: Layout, readings: [Cells]) -> Mended? {
+  layout.mend(readings) catch :beyond_repair { none }
+}
+
+test "of all that two heads could report, just what one slip explains is accepted" {
+  (data_bits, max_run, spacing) = each((2, 2, 2), (3, 2, 3), (3, 3, 3), (2, 4, 9))
+  layout = Layout.new(data_bits, max_run, 2, spacing)
+  var expected = Map<List<Cells>, Mended>()
+  for data in 0..=layout.max_data() {
+    for (readings, mended) in single_slips(layout, data) { expected[readings] = mended }
+  }
+
+  // The rows have one cell more than a reading should.
+  rows = List.filled_by(2 << layout.reading_size(), low => Cells { low: u64(low) })
+  for leading in rows {
+    for trailing in rows {
+      readings: List<Cells> = [leading, trailing]
+      expect outcome(layout, readings) == expected.get(readings)
+    }
+  }
+}
+
+test "a middle head is believed only if it saw the same slip" {
+  layout = tightest(3, each(2..=4), 3)
+  var expected = Map<List<Cells>, Mended>()
+  for data in 0..=layout.max_data() {
+    for (readings, mended) in single_slips(layout, data) { expected[readings] = mended }
+  }
+
+  for genuine, _ in expected {
+    for low in 0..1 << layout.reading_size() {
+      readings: List<Cells> = [genuine[0], Cells { low: u64(low) }, genuine[2]]
+      expect outcome(layout, readings) == expected.get(readings)
+    }
+  }
+}
+
+test "a misread cell in a long word is refused, unless a slip explains it" (
+  max_run: Limit,
+  heads: Heads,
+  data: u64,
+  choices: [u16; 2],
+) {
+  layout = tightest(64, max_run, heads)
+  cases = single_slips(layout, data)
+  (genuine, _) = cases[Int(choices[0]) % cases.size]
+  head = Int(choices[1]) % heads
+  for place in 0..128 {
+    var readings = copy genuine
+    readings[head] = readings[head].bit_xor(Cells { low: 1 }.shl(place))
+    if outcome(layout, readings) is some(mended) {
+      expect single_slips(layout, mended.data).has((readings, mended))
+    }
+  }
+}

@@ -102,3 +102,13 @@ test "a skip after the whole word has passed is corrected by the next read" (a: 
   expect track.read(1) == Mended { data: b, correction: -1 }
   expect track.offset == 0
 }
+
+test "two slips the same way are refused, and leave the track where they put it" (data: u64) {
+  var track = Track.new(Layout.new(64, 6, 2, 6), 1)
+  track.write(0, data)
+  expect track.read(0, [:skip(20), :skip(40)]) fails :beyond_repair
+  expect track.offset == 2
+
+  track.shift(-2)
+  expect track.read(0) == Mended { data, correction: 0 }
+}
