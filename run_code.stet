@@ -24,32 +24,49 @@ pub type RunCode {
   pub readonly max_run: RunLimit,
   pub readonly max_data: u64,
   weights: List<u64>,
+  // A mask of a word's cells.
+  all_cells: Cells,
+  // The ties of max_data. Any later pattern stands for too large a number.
+  last_ties: Cells,
+  // What each byte of the ties weighs, for each value that it can have.
+  byte_weights: Box<[[u64; 256]; max_tie_bytes]>,
 }
+
+const max_tie_bytes = 12
 
 pub fn RunCode.new(data_bits: DataBits, max_run: RunLimit) -> RunCode {
   max_data = u64.max_value() >> (64 - data_bits)
   weights = tie_weights(max_data, max_run)
-  RunCode { word_size: weights.size + 1, max_run, max_data, weights }
+  word_size = weights.size + 1
+  RunCode {
+    word_size,
+    max_run,
+    max_data,
+    all_cells: cells.ones(word_size),
+    last_ties: ties_for(max_data, weights),
+    byte_weights: weigh_bytes(weights),
+    weights,
+  }
 }
 
 pub fn RunCode.encode(self, data: u64) -> Cells {
   require data <= @max_data
 
-  word_with(ties_for(data, @weights), @word_size)
+  word_with(ties_for(data, @weights), @all_cells)
 }
 
 // Returns none for cells that `encode` never returns.
-pub fn RunCode.decode(self, word: Cells) -> u64? {
-  if word.bit_width() != @word_size { return none }
-  ties = ties_of(word, @word_size)
-  if has_ones_in_a_row(ties, @max_run) { return none }
+pub inline fn RunCode.decode(self, word: Cells) -> u64? {
+  ties = ties_of(word, @all_cells)
+  if has_ones_in_a_row(ties, min(@max_run, @word_size)) or @last_ties.less(ties) { return none }
 
-  var total = i128(0)
-  for i, weight in @weights {
-    if ties.shr(i).low & 1 == 1 { total += weight }
+  // The sum is at most max_data, so it never wraps.
+  var data = u64(0)
+  for byte in 0..max_tie_bytes {
+    data = data +% @byte_weights[byte][u8.wrap(ties.shr(8 * byte).low)]
   }
 
-  if total <= @max_data { u64(total) } else { none }
+  data
 }
 
 // Returns the weight of each tie, for the fewest ties that can count up to max_data.
@@ -63,6 +80,18 @@ fn tie_weights(max_data: u64, max_run: RunLimit) -> List<u64> {
     if patterns > max_data { return weights }
     weights.push(u64(patterns))
   }
+}
+
+// An entry can wrap, but only for a byte that no encoded word has.
+fn weigh_bytes(weights: [u64]) -> Box<[[u64; 256]; max_tie_bytes]> {
+  var tables = Box.of([[u64(0); 256]; max_tie_bytes])
+  for tie, weight in weights {
+    edit table = tables[tie / 8]
+    bit = 1 << (tie % 8)
+    for lower in 0..bit { table[bit + lower] = weight +% table[lower] }
+  }
+
+  tables
 }
 
 // Taking the heaviest tie that fits, each time, never takes max_run of them in a row.
@@ -79,14 +108,15 @@ fn ties_for(data: u64, weights: [u64]) -> Cells {
   ties
 }
 
-inline fn ties_of(word: Cells, size: WordSize) -> Cells {
-  cells.first(word.bit_xor(word.shr(1)).bit_not(), size - 1)
+// If the end mark is missing or isn't the last 1, there's a tie beyond those that a word can have.
+inline fn ties_of(word: Cells, all_cells: Cells) -> Cells {
+  word.bit_xor(word.shr(1)).bit_xor(all_cells)
 }
 
 // Each cell is the parity of the changes from there on, counting the one from the end mark to the
 // blank that follows it.
-inline fn word_with(ties: Cells, size: WordSize) -> Cells {
-  changes = ties.bit_xor(cells.ones(size))
+inline fn word_with(ties: Cells, all_cells: Cells) -> Cells {
+  changes = ties.bit_xor(all_cells)
   high = parities(changes.high)
   Cells { high, low: parities(changes.low) ^ (u64(0) -% (high & 1)) }
 }
@@ -98,10 +128,10 @@ inline fn parities(bits: u64) -> u64 {
   result
 }
 
-inline fn has_ones_in_a_row(row: Cells, count: RunLimit) -> Bool {
-  // `starts` marks each place where `length` ones begin. The length nearly doubles in each pass.
+inline fn has_ones_in_a_row(row: Cells, count: WordSize) -> Bool {
+  // `starts` marks each place where `length` ones begin. Every pass but the last doubles that.
   var starts = row, length = 1
-  while length < min(count, 128) {
+  while length < count {
     step = min(length, count - length)
     starts = starts.bit_and(starts.shr(step))
     length += step

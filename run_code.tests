@@ -68,3 +68,14 @@ test "no shorter word could hold the data" {
     expect model.count_words(size - 1, max_run) < needed <= model.count_words(size, max_run)
   }
 }
+
+test "the word after the last is refused, though its runs are short enough" {
+  max_run = each(2, 3, 6, 32)
+  for data_bits in 1..=63 {
+    narrow = RunCode.new(data_bits, max_run)
+    beyond = ties_for(narrow.max_data + 1, narrow.weights)
+    if model.count_words(narrow.word_size, max_run) > i128(narrow.max_data) + 1 {
+      expect narrow.decode(word_with(beyond, narrow.all_cells)) is none
+    }
+  }
+}
