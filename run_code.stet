@@ -23,16 +23,25 @@ pub type RunCode {
   pub readonly word_size: WordSize,
   pub readonly max_run: RunLimit,
   pub readonly max_data: u64,
-  weights: List<u64>,
   // A mask of a word's cells.
   all_cells: Cells,
   // The ties of max_data. Any later pattern stands for too large a number.
   last_ties: Cells,
   // What each byte of the ties weighs, for each value that it can have.
   byte_weights: Box<[[u64; 256]; max_tie_bytes]>,
+  // One for each byte of the ties that's in use.
+  finders: List<ByteFinder>,
 }
 
 const max_tie_bytes = 12
+
+// Finds a byte of the ties from the top bits of what's left to encode. Those pick a bucket of
+// numbers that's so narrow that the byte changes at most once inside it.
+type ByteFinder { bucket_bits: BucketBits, buckets: [Bucket; 1024] }
+type BucketBits = Int where 0 <= it < 64
+
+// The bytes for the least and the greatest number in a bucket.
+type Bucket { least: u8 = 0, greatest: u8 = 0 }
 
 pub fn RunCode.new(data_bits: DataBits, max_run: RunLimit) -> RunCode {
   max_data = u64.max_value() >> (64 - data_bits)
@@ -45,14 +54,24 @@ pub fn RunCode.new(data_bits: DataBits, max_run: RunLimit) -> RunCode {
     all_cells: cells.ones(word_size),
     last_ties: ties_for(max_data, weights),
     byte_weights: weigh_bytes(weights),
-    weights,
+    finders: List.filled_by(weights.size.ceil_div(8), byte => finder_for(byte, weights, max_data)),
   }
 }
 
 pub fn RunCode.encode(self, data: u64) -> Cells {
   require data <= @max_data
 
-  word_with(ties_for(data, @weights), @all_cells)
+  var ties = u128.zero, rest = data
+  for byte, finder in reverse @finders {
+    weights = @byte_weights[byte]
+    bucket = finder.buckets[Int(rest >> finder.bucket_bits)]
+    found = if rest >= weights[bucket.greatest] { bucket.greatest } else { bucket.least }
+    rest -= weights[found]
+    ties = ties.shl(8)
+    ties.low |= found
+  }
+
+  word_with(ties, @all_cells)
 }
 
 // Returns none for cells that `encode` never returns.
@@ -92,6 +111,28 @@ fn weigh_bytes(weights: [u64]) -> Box<[[u64; 256]; max_tie_bytes]> {
   }
 
   tables
+}
+
+fn finder_for(byte: Size, weights: [u64], max_data: u64) -> ByteFinder {
+  start = 8 * byte
+  own_weights = weights[start..].first_items(8)
+  max_rest = if start + 8 < weights.size { weights[start + 8] - 1 } else { max_data }
+
+  // Any byte can be followed by a zero and then any pattern, so it stands for at least as many
+  // numbers as the tie below it weighs. No tie weighs more than twice the one below, so max_rest is
+  // less than 512 times that, and 1024 buckets are enough.
+  bucket_bits = if byte == 0 { 0 } else { weights[start - 1].bit_width() - 1 }
+  var finder = ByteFinder { bucket_bits, buckets: [Bucket {}; 1024] }
+  for index in 0..=max_rest >> bucket_bits {
+    least = index << bucket_bits
+    greatest = min(least | ((u64(1) << bucket_bits) - 1), max_rest)
+    finder.buckets[Int(index)] = Bucket {
+      least: u8(ties_for(least, own_weights).low),
+      greatest: u8(ties_for(greatest, own_weights).low),
+    }
+  }
+
+  finder
 }
 
 // Taking the heaviest tie that fits, each time, never takes max_run of them in a row.

@@ -73,9 +73,38 @@ test "the word after the last is refused, though its runs are short enough" {
   max_run = each(2, 3, 6, 32)
   for data_bits in 1..=63 {
     narrow = RunCode.new(data_bits, max_run)
-    beyond = ties_for(narrow.max_data + 1, narrow.weights)
+    beyond = ties_for(narrow.max_data + 1, tie_weights(narrow.max_data, max_run))
     if model.count_words(narrow.word_size, max_run) > i128(narrow.max_data) + 1 {
       expect narrow.decode(word_with(beyond, narrow.all_cells)) is none
     }
+  }
+}
+
+// A slip in the tables would show where a byte of the ties changes, which random data seldom hits.
+test "the tables give the ties that taking one at a time does, wherever a byte changes" {
+  code = RunCode.new(each(9, 16, 33, 63, 64), each(2, 3, 4, 5, 6, 7, 8, 9, 17, 64, 65))
+  weights = tie_weights(code.max_data, code.max_run)
+  for own_weights in weights.chunks(8) {
+    for byte in 0..1 << own_weights.size {
+      var edge = i128(0)
+      for tie, weight in own_weights {
+        if (byte >> tie) & 1 == 1 { edge += weight }
+      }
+
+      for number in [edge - 1, edge] {
+        if not 0 <= number <= code.max_data { continue }
+        data = u64(number)
+        expect ties_of(code.encode(data), code.all_cells) == ties_for(data, weights)
+        expect_round_trip(code, data)
+      }
+    }
+  }
+}
+
+test "every layout can be built, and holds its least and greatest numbers" {
+  max_run = each(2..=65)
+  for data_bits in 1..=64 {
+    code = RunCode.new(data_bits, max_run)
+    for data in [0, 1, code.max_data - 1, code.max_data] { expect_round_trip(code, data) }
   }
 }
