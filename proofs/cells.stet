@@ -1,0 +1,60 @@
+// What each word-wide operation does to each cell. Other proofs use these in place of the bits.
+
+part of cells
+
+pub proof fn outside_is_blank(row: Cells) {
+  claim every i: Int {
+    if not 0 <= i < 128 { not is_set(row, i) }
+  }
+}
+
+pub proof fn first_cell(row: Cells) { claim is_set(row, 0) == (row.low & 1 != 0) by bits }
+
+pub proof fn shifted_cells(row: Cells) {
+  claim every i in 0..128 { is_set(row.shr(1), i) == is_set(row, i + 1) } by bits
+  claim every i in 0..128 { is_set(row.shl(1), i) == is_set(row, i - 1) } by bits
+}
+
+pub proof fn spliced_cells(before: Cells, after: Cells, place: Place) {
+  claim every i in 0..128 {
+    is_set(splice(before, after, place), i) == is_set(if i < place { before } else { after }, i)
+  } by bits
+}
+
+pub proof fn last_set_cell(row: Cells) {
+  claim every i in 0..128 {
+    if i >= row.bit_width() { not is_set(row, i) }
+  } by bits
+
+  claim row.bit_width() == 0 or is_set(row, row.bit_width() - 1) by bits
+}
+
+pub proof fn first_difference(a: Cells, b: Cells) {
+  spec at = a.bit_xor(b).trailing_zeros()
+
+  claim every i in 0..128 {
+    if i < at { is_set(a, i) == is_set(b, i) }
+  } by bits
+
+  claim a == b or (0 <= at < 128 and is_set(a, at) != is_set(b, at)) by bits
+}
+
+pub proof fn last_difference(a: Cells, b: Cells) {
+  spec at = a.bit_xor(b).bit_width() - 1
+
+  claim every i in 0..128 {
+    if i > at { is_set(a, i) == is_set(b, i) }
+  }
+
+  claim a == b or (0 <= at < 128 and is_set(a, at) != is_set(b, at)) by bits
+
+  last_set_cell(a.bit_xor(b))
+  prove every i in 0..128 { is_set(a.bit_xor(b), i) == (is_set(a, i) != is_set(b, i)) } by bits
+}
+
+pub proof fn same_cells(a: Cells, b: Cells) {
+  require every i in 0..128 { is_set(a, i) == is_set(b, i) }
+  claim a == b
+
+  first_difference(a, b)
+}
