@@ -110,6 +110,18 @@ pub fn Layout.decode(self, word: Cells) -> u64? { @code.decode(word) }
 // readings are in the order in which the heads meet the word, and have `reading_size()` cells each.
 // It fails unless some word gives exactly these readings with one slip or none.
 pub fn Layout.mend(self, readings: [Cells]) -> Mended fails ReadError {
+  claim never panics
+  claim never allocates
+
+  // It never guesses: the answer accounts for every cell that every head read.
+  claim if succeeds {
+    any word: Cells {
+      @decode(word) == result.data and any shift in 0..=Int.max_value() {
+        repair.are_readings(readings, word.shl(1), @spacing, shift, -result.correction)
+      }
+    }
+  }
+
   if readings.size != @heads { fail :wrong_number_of_readings }
   (leading, trailing) = (readings[0], readings[@heads - 1])
   offset = repair.offset_shown(trailing, @reading_size())
@@ -118,6 +130,8 @@ pub fn Layout.mend(self, readings: [Cells]) -> Mended fails ReadError {
     fail :beyond_repair
   }
 
-  data = @code.decode(slot.shr(1)) else fail :beyond_repair
+  word = slot.shr(1)
+  prove word.shl(1) == slot by bits
+  data = @decode(word) else fail :beyond_repair
   Mended { data, correction: -offset }
 }
