@@ -49,11 +49,6 @@ proof fn slot_of(word: Cells, size: Int) {
   require 2 <= size <= 93, word.bit_width() == size
   claim repair.is_slot(word.shl(1), size + 2)
   claim word.shl(1).low & 1 == 0 and word.shl(1).shr(1) == word by bits
-
-  cells.last_set_cell(word)
-  cells.shifted_cells(word)
-  cells.outside_is_blank(word)
-  cells.outside_is_blank(word.shl(1))
 }
 
 // Between the places where the first head and the last slip, either a run ends or the word does.

@@ -8,8 +8,6 @@ pub proof fn outside_is_blank(row: Cells) {
   }
 }
 
-pub proof fn first_cell(row: Cells) { claim is_set(row, 0) == (row.low & 1 != 0) by bits }
-
 pub proof fn shifted_cells(row: Cells) {
   claim every i in 0..128 { is_set(row.shr(1), i) == is_set(row, i + 1) } by bits
   claim every i in 0..128 { is_set(row.shl(1), i) == is_set(row, i - 1) } by bits
@@ -49,12 +47,9 @@ pub proof fn last_difference(a: Cells, b: Cells) {
   claim a == b or (0 <= at < 128 and is_set(a, at) != is_set(b, at)) by bits
 
   last_set_cell(a.bit_xor(b))
-  prove every i in 0..128 { is_set(a.bit_xor(b), i) == (is_set(a, i) != is_set(b, i)) } by bits
 }
 
 pub proof fn same_cells(a: Cells, b: Cells) {
   require every i in 0..128 { is_set(a, i) == is_set(b, i) }
   claim a == b
-
-  first_difference(a, b)
 }

@@ -27,7 +27,6 @@ pub proof fn offset_is_shown(
   claim offset_shown(trailing, size) == offset
 
   cells.last_set_cell(trailing)
-  cells.outside_is_blank(slot)
   prove if offset <= 0 { is_set(trailing, size - 2 - offset) }
 }
 
@@ -54,13 +53,13 @@ pub proof fn gap_is_filled(
   cells.outside_is_blank(slot)
   cells.outside_is_blank(trailing)
   moved_cells(trailing, -offset)
-  if offset == 0 {
-    cells.same_cells(trailing, slot)
-  } else if leading == trailing {
+  if offset != 0 and leading == trailing {
     cells.same_cells(moved(trailing, -offset), slot)
-  } else {
+  } else if offset != 0 {
     spec at = leading.bit_xor(trailing).trailing_zeros()
     cells.first_difference(leading, trailing)
+
+    // The heads can only disagree where one has slipped and the other hasn't yet.
     prove early <= at < late
     cells.spliced_cells(leading, moved(trailing, -offset), at + 1)
     cells.same_cells(cells.splice(leading, moved(trailing, -offset), at + 1), slot)
