@@ -113,6 +113,8 @@ pub fn Layout.mend(self, readings: [Cells]) -> Mended fails ReadError {
   claim never panics
   claim never allocates
 
+  claim if succeeds { -1 <= result.correction <= 1 }
+
   // It never guesses: the answer accounts for every cell that every head read.
   claim if succeeds {
     any word: Cells {
