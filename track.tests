@@ -112,3 +112,57 @@ test "two slips the same way are refused, and leave the track where they put it"
   track.shift(-2)
   expect track.read(0) == Mended { data, correction: 0 }
 }
+
+fn track_with_two_words() -> Track {
+  var track = Track.new(Layout.new(64, 6, 2, 6), 100)
+  track.write(7, 12648430)
+  track.write(8, 48879)
+  track
+}
+
+// Makes these reads, and returns their data and the sum of their corrections.
+fn read_all(edit track: Track, reads: [(Int, List<Slip>)]) -> (List<u64>, Int) {
+  var data = List<u64>(), corrections = 0
+  for (index, slips) in reads {
+    mended = track.read(index, slips)
+    data.push(mended.data)
+    corrections += mended.correction
+  }
+
+  (data, corrections)
+}
+
+test "a skip in the last shift doesn't cost the next read its repair" {
+  var track = track_with_two_words()
+  last = track.layout.shifts_per_read() - 1
+  (slip, total) = each((Slip.skip(30), -2), (Slip.repeat(30), 0))
+  (data, corrections) = read_all(edit track, [(7, [:skip(last)]), (8, [slip]), (8, [])])
+  expect data == [12648430, 48879, 48879]
+  expect corrections == total
+  expect track.offset == 0
+}
+
+test "a repeat in the last shift, on a track that's ahead, doesn't cost the next read its repair" {
+  var track = track_with_two_words()
+  last = track.layout.shifts_per_read() - 1
+  (data, corrections) =
+    read_all(edit track, [(7, [:skip(last)]), (8, [:repeat(last)]), (7, [:repeat(30)]), (7, [])])
+
+  expect data == [12648430, 48879, 12648430, 12648430]
+  expect corrections == 1
+}
+
+test "a skip in the last shift and one in the next read's first are both corrected" {
+  var track = track_with_two_words()
+  last = track.layout.shifts_per_read() - 1
+  (data, corrections) = read_all(edit track, [(7, [:skip(last)]), (8, [:skip(0)]), (99, [])])
+  expect data == [12648430, 48879, 0]
+  expect corrections == -2
+}
+
+test "a slip inside a word is corrected at once" {
+  var track = track_with_two_words()
+  expect track.read(7, [:skip(30)]) == Mended { data: 12648430, correction: -1 }
+  expect track.read(7, [:repeat(30)]) == Mended { data: 12648430, correction: 1 }
+  expect track.read(7) == Mended { data: 12648430, correction: 0 }
+}
