@@ -166,3 +166,81 @@ test "a slip inside a word is corrected at once" {
   expect track.read(7, [:repeat(30)]) == Mended { data: 12648430, correction: 1 }
   expect track.read(7) == Mended { data: 12648430, correction: 0 }
 }
+
+// Slips near either end of a read are the hard ones, so they're drawn as often as all the others.
+type Edge = Int where 0 <= it < 4
+type When = after_first(Edge) | before_last(Edge) | anywhere(u16)
+type Use = store(Word, u64) | load(Word) | load_with_skip(Word, When) | load_with_repeat(Word, When)
+
+fn shift_at(layout: Layout, when: When) -> Size {
+  match when {
+    :after_first(count) => count
+    :before_last(count) => layout.shifts_per_read() - 1 - count
+    :anywhere(number) => Int(number) % layout.shifts_per_read()
+  }
+}
+
+// What every read with one slip or none has to do, whatever reads came before it.
+fn expect_good_read(edit track: Track, index: Int, slips: [Slip], stored: u64) {
+  expect track.read(index, slips).data == stored
+  expect track.offset.abs() <= slips.size
+}
+
+test "any number of reads that slip once each, in any shift, give what was stored" (
+  data_bits: DataBits,
+  max_run: Spacing,
+  heads: Heads,
+  uses: List<Use>,
+) {
+  layout = Layout.new(data_bits, max_run, heads, max_run.ceil_div(heads - 1))
+  var track = Track.new(layout, 3), stored = [u64(0); 3]
+  for use in uses {
+    match use {
+      :store(index, number) => {
+        stored[index] = model.fit(number, data_bits)
+        track.write(index, stored[index])
+      }
+      :load(index) => expect_good_read(edit track, index, [], stored[index])
+      :load_with_skip(index, when) => {
+        expect_good_read(edit track, index, [:skip(shift_at(layout, when))], stored[index])
+      }
+      :load_with_repeat(index, when) => {
+        expect_good_read(edit track, index, [:repeat(shift_at(layout, when))], stored[index])
+      }
+    }
+  }
+}
+
+// Tries every choice of one slip or none for each of `count` reads, and then a read with no slip.
+// A read changes nothing but the offset, so choices that lead to the same offset go on as one.
+fn expect_good_reads(edit track: Track, index: Int, stored: u64, count: Int) {
+  var choices: List<List<Slip>> = [[]]
+  for shift in 0..track.layout.shifts_per_read() {
+    choices.push([:skip(shift)])
+    choices.push([:repeat(shift)])
+  }
+
+  var offsets = Set.of([track.offset])
+  for round in 0..=count {
+    for offset in replace(edit offsets, Set<Int>()) {
+      for slips in if round < count { choices[..] } else { choices[..1] } {
+        track.shift(offset - track.offset)
+        expect_good_read(edit track, index, slips, stored)
+        offsets.add(track.offset)
+      }
+    }
+  }
+}
+
+test "every three slips in a row are mended, in any short word between any others" {
+  (data_bits, max_run) = each((3, 2), (1, 2), (1, 3), (4, 3), (4, 4), (5, 6))
+  var track = Track.new(Layout.new(data_bits, max_run, 2, max_run), 3)
+  index = each(0..3)
+  for others in 0..=track.layout.max_data() {
+    for other in 0..3 { track.write(other, others) }
+    for stored in 0..=track.layout.max_data() {
+      track.write(index, stored)
+      expect_good_reads(edit track, index, stored, 3)
+    }
+  }
+}
