@@ -26,16 +26,17 @@ pub fn longest_run(bits: [Bool]) -> Int {
   longest
 }
 
-// Counts the words of this size that end in 1 and have no longer run, by the length of the run that
-// each begins with.
+// Counts the words of this size that have both marks, and whose runs are short enough even if the
+// start mark is counted in the next cell's. It builds them from the end, and counts them by the
+// length of the run that each begins with.
 pub fn count_words(size: Int, max_run: Int) -> i128 {
   var by_run: List<i128> = [1]
-  for _ in 1..size {
+  for _ in 2..size {
     by_run.insert(0, by_run.sum())
     by_run.truncate(max_run)
   }
 
-  by_run.sum()
+  by_run.first_items(max_run - 1).sum()
 }
 
 // Keeps the low bits of a generated number.

@@ -14,7 +14,7 @@ import ./cells { Cells, is_set }
 // How far the track has got ahead: 1 after a skip, and -1 after a repeat.
 pub type Offset = Int where -1 <= it <= 1
 
-pub type ReadingSize = Int where 4 <= it <= 95
+pub type ReadingSize = Int where 5 <= it <= 97
 
 // Tells a skip from a repeat by where the trailing head saw the end mark. Comparing the heads isn't
 // enough for that, since in 010101 the two kinds of slip look alike.

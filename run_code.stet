@@ -1,15 +1,16 @@
 // Turns numbers into words that have no long runs, and back.
 //
-// A word's last cell is always 1. That's its end mark, by which a reader can tell where it stopped.
-// The rest of the word follows from its *ties*: tie i is 1 if cell i equals cell i + 1. So a word
-// has no run longer than k just when it never has k ties in a row.
+// A word's first and last cells are always 1. Those are its start mark and its end mark, by which a
+// reader can tell where it was. The cells between follow from the word's *ties*: tie i is 1 if cell
+// i + 1 equals cell i + 2. The start mark may equal the next cell too, so it counts as a 1 below
+// tie 0. A word then has no run longer than k if it never has k ties in a row.
 //
-// The number n is stored as the nth such pattern of ties, in numeric order. No pattern is passed
-// over, so no code with an end mark has shorter words. The ties are then the digits of n, where
-// tie i weighs as much as there are patterns of i ties. For k = 2, those are Fibonacci's numbers.
+// The number n is stored as the nth such pattern of ties, in numeric order, and no pattern is
+// passed over. The ties are then the digits of n, where tie i weighs as much as there are patterns
+// of i ties. For k = 2, those are Fibonacci's numbers.
 
 import u128
-import ./cells { Cells }
+import ./cells { Cells, Place }
 
 pub type DataBits = Int where 1 <= it <= 64
 
@@ -17,7 +18,7 @@ pub type DataBits = Int where 1 <= it <= 64
 pub type RunLimit = Int where it >= 2
 
 // The longest word is for 64 bits and runs of 2.
-pub type WordSize = Int where 2 <= it <= 93
+pub type WordSize = Int where 3 <= it <= 95
 
 pub type RunCode {
   pub readonly word_size: WordSize,
@@ -46,7 +47,7 @@ type Bucket { least: u8 = 0, greatest: u8 = 0 }
 pub fn RunCode.new(data_bits: DataBits, max_run: RunLimit) -> RunCode {
   max_data = u64.max_value() >> (64 - data_bits)
   weights = tie_weights(max_data, max_run)
-  word_size = weights.size + 1
+  word_size = weights.size + 2
   RunCode {
     word_size,
     max_run,
@@ -77,7 +78,8 @@ pub fn RunCode.encode(self, data: u64) -> Cells {
 // Returns none for cells that `encode` never returns.
 pub inline fn RunCode.decode(self, word: Cells) -> u64? {
   ties = ties_of(word, @all_cells)
-  if has_ones_in_a_row(ties, min(@max_run, @word_size)) or @last_ties.less(ties) { return none }
+  if word.low & 1 == 0 or @last_ties.less(ties) { return none }
+  if has_ones_in_a_row(with_start_mark(ties.shl(1)), min(@max_run, @word_size)) { return none }
 
   // The sum is at most max_data, so it never wraps.
   var data = u64(0)
@@ -93,8 +95,8 @@ fn tie_weights(max_data: u64, max_run: RunLimit) -> List<u64> {
   var weights = List<u64>()
   loop {
     // A pattern has fewer than max_run ones, a zero and then any shorter pattern. Or it's all ones,
-    // if it's short enough for that.
-    var patterns = i128(Int(weights.size < max_run))
+    // if it's short enough for that with the start mark's.
+    var patterns = i128(Int(weights.size + 1 < max_run))
     for weight in weights.last_items(max_run) { patterns += weight }
     if patterns > max_data { return weights }
     weights.push(u64(patterns))
@@ -151,16 +153,18 @@ fn ties_for(data: u64, weights: [u64]) -> Cells {
 
 // If the end mark is missing or isn't the last 1, there's a tie beyond those that a word can have.
 inline fn ties_of(word: Cells, all_cells: Cells) -> Cells {
-  word.bit_xor(word.shr(1)).bit_xor(all_cells)
+  word.bit_xor(word.shr(1)).bit_xor(all_cells).shr(1)
 }
 
-// Each cell is the parity of the changes from there on, counting the one from the end mark to the
-// blank that follows it.
+// Each cell after the start mark is the parity of the changes from there on, counting the one from
+// the end mark to the blank that follows it.
 inline fn word_with(ties: Cells, all_cells: Cells) -> Cells {
-  changes = ties.bit_xor(all_cells)
+  changes = ties.shl(1).bit_xor(all_cells)
   high = parities(changes.high)
-  Cells { high, low: parities(changes.low) ^ (u64(0) -% (high & 1)) }
+  with_start_mark(Cells { high, low: parities(changes.low) ^ (u64(0) -% (high & 1)) })
 }
+
+pub inline fn with_start_mark(row: Cells) -> Cells { Cells { ..row, low: row.low | 1 } }
 
 // Bit i of the result is the parity of bits i and above.
 inline fn parities(bits: u64) -> u64 {
@@ -169,7 +173,7 @@ inline fn parities(bits: u64) -> u64 {
   result
 }
 
-inline fn has_ones_in_a_row(row: Cells, count: WordSize) -> Bool {
+inline fn has_ones_in_a_row(row: Cells, count: Place) -> Bool {
   // `starts` marks each place where `length` ones begin. Every pass but the last doubles that.
   var starts = row, length = 1
   while length < count {

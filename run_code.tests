@@ -5,15 +5,15 @@ type TestedLimit = Int where 2 <= it <= 70
 
 fn expect_round_trip(code: RunCode, data: u64) {
   word = code.encode(data)
-  expect word.bit_width() == code.word_size
+  expect word.trailing_zeros() == 0 and word.bit_width() == code.word_size
   expect model.longest_run(model.unpack(word, code.word_size)) <= code.max_run
   expect code.decode(word) == data
 }
 
 test "the code, worked by hand" {
-  // The ties weigh 1, 2, 3 and 5.
+  // The ties weigh 1, 1, 2, 3 and 5.
   code = RunCode.new(3, 2)
-  words = ["10101", "00101", "01101", "01001", "11001", "01011", "11011", "10011"]
+  words = ["1010101", "1100101", "1101101", "1101001", "1011001", "1101011", "1011011", "1010011"]
   for data, word in words { expect code.encode(u64(data)) == model.row(word) }
 }
 
@@ -30,7 +30,7 @@ test "any data comes back from a word with no long run" (
 
 test "a limit beyond the size of a word changes nothing more" {
   code = RunCode.new(64, Int.max_value())
-  expect code.word_size == 65
+  expect code.word_size == 66
   for data in [0, 1, u64.max_value()] { expect_round_trip(code, data) }
 }
 

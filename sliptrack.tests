@@ -25,7 +25,7 @@ test "a layout that makes no sense is refused" {
 }
 
 test "the sizes of words for 64 bits" {
-  for (max_run, size) in [(2, 93), (3, 74), (4, 69), (5, 67), (6, 66), (63, 66), (65, 65)] {
+  for (max_run, size) in [(2, 95), (3, 75), (4, 70), (5, 68), (6, 67), (64, 67), (66, 66)] {
     expect Layout.new(64, max_run, 2, max_run).word_size() == size
   }
 }
@@ -37,7 +37,7 @@ test "data that's too wide is refused, and isn't cut short" {
 }
 
 test "a word of zeros is stored with no runs at all" {
-  expect Layout.new(4, 3, 2, 3).encode(0) == model.row("010101")
+  expect Layout.new(4, 3, 2, 3).encode(0) == model.row("1010101")
 }
 
 // What the heads read when `word` is alone on the model's tape.

@@ -8,15 +8,15 @@ type Faults = List<(Bool, u16)> where it.size <= 4
 test "each head sees the same slip at a different place" {
   var track = Track.new(Layout.new(3, 2, 2, 2), 1)
   track.write(0, 4)
-  expect track.sense(0) == [model.row("0110010"), model.row("0110010")]
+  expect track.sense(0) == [model.row("010110010"), model.row("010110010")]
 
   // Head 0 misses cell 5, and head 1 misses cell 3.
-  expect track.sense(0, [:skip(5)]) == [model.row("0110000"), model.row("0110100")]
+  expect track.sense(0, [:skip(5)]) == [model.row("010110100"), model.row("010100100")]
   expect track.offset == 1
 
   // Head 0 reads cell 3 twice, and head 1 reads cell 1 twice.
   track.shift(-1)
-  expect track.sense(0, [:repeat(4)]) == [model.row("0110001"), model.row("0111001")]
+  expect track.sense(0, [:repeat(4)]) == [model.row("010111001"), model.row("011011001")]
   expect track.offset == -1
 }
 
