@@ -26,13 +26,16 @@ pub fn longest_run(bits: [Bool]) -> Int {
   longest
 }
 
-// Counts the words of this size that have both marks, and whose runs are short enough even if the
-// start mark is counted in the next cell's. It builds them from the end, and counts them by the
-// length of the run that each begins with.
+// Counts the words of this size that have both marks, don't end in 0001, and whose runs are short
+// enough even if the start mark is counted in the next cell's. It builds them from the end, and
+// counts them by the length of the run that each begins with.
 pub fn count_words(size: Int, max_run: Int) -> i128 {
   var by_run: List<i128> = [1]
-  for _ in 2..size {
+  for built in 2..size {
     by_run.insert(0, by_run.sum())
+
+    // Of four cells that end in 1, only 0001 begins with a run of 3.
+    if built == 4 { by_run[2] = 0 }
     by_run.truncate(max_run)
   }
 

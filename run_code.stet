@@ -5,9 +5,13 @@
 // i + 1 equals cell i + 2. The start mark may equal the next cell too, so it counts as a 1 below
 // tie 0. A word then has no run longer than k if it never has k ties in a row.
 //
-// The number n is stored as the nth such pattern of ties, in numeric order, and no pattern is
-// passed over. The ties are then the digits of n, where tie i weighs as much as there are patterns
-// of i ties. For k = 2, those are Fibonacci's numbers.
+// The number n is stored as the nth such pattern of ties, in numeric order. The ties are then the
+// digits of n, where tie i weighs as much as there are patterns of i ties. For k = 2, those are
+// Fibonacci's numbers.
+//
+// Only the words that end in 0001 are passed over, since that's how the next word's start mark
+// looks after the blanks between them. Their last ties are 110, which come just before the first
+// pattern whose last tie is 1. So passing over them only makes the last tie lighter.
 
 import u128
 import ./cells { Cells, Place }
@@ -26,6 +30,8 @@ pub type RunCode {
   pub readonly max_data: u64,
   // A mask of a word's cells.
   all_cells: Cells,
+  // A mask of the three cells before the end mark.
+  ending: Cells,
   // The ties of max_data. Any later pattern stands for too large a number.
   last_ties: Cells,
   // What each byte of the ties weighs, for each value that it can have.
@@ -53,6 +59,7 @@ pub fn RunCode.new(data_bits: DataBits, max_run: RunLimit) -> RunCode {
     max_run,
     max_data,
     all_cells: cells.ones(word_size),
+    ending: cells.ones(word_size - 1).bit_xor(cells.ones(max(word_size - 4, 0))),
     last_ties: ties_for(max_data, weights),
     byte_weights: weigh_bytes(weights),
     finders: List.filled_by(weights.size.ceil_div(8), byte => finder_for(byte, weights, max_data)),
@@ -78,7 +85,10 @@ pub fn RunCode.encode(self, data: u64) -> Cells {
 // Returns none for cells that `encode` never returns.
 pub inline fn RunCode.decode(self, word: Cells) -> u64? {
   ties = ties_of(word, @all_cells)
-  if word.low & 1 == 0 or @last_ties.less(ties) { return none }
+  if word.low & 1 == 0 or word.bit_and(@ending) == u128.zero or @last_ties.less(ties) {
+    return none
+  }
+
   if has_ones_in_a_row(with_start_mark(ties.shl(1)), min(@max_run, @word_size)) { return none }
 
   // The sum is at most max_data, so it never wraps.
@@ -92,14 +102,19 @@ pub inline fn RunCode.decode(self, word: Cells) -> u64? {
 
 // Returns the weight of each tie, for the fewest ties that can count up to max_data.
 fn tie_weights(max_data: u64, max_run: RunLimit) -> List<u64> {
-  var weights = List<u64>()
+  var weights = List<i128>()
   loop {
     // A pattern has fewer than max_run ones, a zero and then any shorter pattern. Or it's all ones,
     // if it's short enough for that with the start mark's.
     var patterns = i128(Int(weights.size + 1 < max_run))
     for weight in weights.last_items(max_run) { patterns += weight }
-    if patterns > max_data { return weights }
-    weights.push(u64(patterns))
+    passed_over = if weights.last_items(3) is [a, b, last] { last - a - b } else { 0 }
+    if patterns - passed_over > max_data {
+      weights[weights.size - 1] -= passed_over
+      return weights.map(weight => u64(weight))
+    }
+
+    weights.push(patterns)
   }
 }
 
@@ -118,7 +133,11 @@ fn weigh_bytes(weights: [u64]) -> Box<[[u64; 256]; max_tie_bytes]> {
 fn finder_for(byte: Size, weights: [u64], max_data: u64) -> ByteFinder {
   start = 8 * byte
   own_weights = weights[start..].first_items(8)
-  max_rest = if start + 8 < weights.size { weights[start + 8] - 1 } else { max_data }
+  max_rest = match weights[start + own_weights.size..] {
+    [] => max_data
+    [last] => max(last - 1, max_data - last)  // The last tie may leave more than it weighs.
+    [next, ..] => next - 1
+  }
 
   // Any byte can be followed by a zero and then any pattern, so it stands for at least as many
   // numbers as the tie below it weighs. No tie weighs more than twice the one below, so max_rest is

@@ -7,6 +7,7 @@ fn expect_round_trip(code: RunCode, data: u64) {
   word = code.encode(data)
   expect word.trailing_zeros() == 0 and word.bit_width() == code.word_size
   expect model.longest_run(model.unpack(word, code.word_size)) <= code.max_run
+  expect model.pack(model.unpack(word, code.word_size).last_items(4)) != model.row("0001")
   expect code.decode(word) == data
 }
 
@@ -30,7 +31,7 @@ test "any data comes back from a word with no long run" (
 
 test "a limit beyond the size of a word changes nothing more" {
   code = RunCode.new(64, Int.max_value())
-  expect code.word_size == 66
+  expect code.word_size == 67
   for data in [0, 1, u64.max_value()] { expect_round_trip(code, data) }
 }
 
@@ -82,7 +83,7 @@ test "the word after the last is refused, though its runs are short enough" {
 
 // A slip in the tables would show where a byte of the ties changes, which random data seldom hits.
 test "the tables give the ties that taking one at a time does, wherever a byte changes" {
-  code = RunCode.new(each(9, 16, 33, 63, 64), each(2, 3, 4, 5, 6, 7, 8, 9, 17, 64, 65))
+  code = RunCode.new(each(8, 9, 16, 33, 63, 64), each(2, 3, 4, 5, 6, 7, 8, 9, 17, 64, 65))
   weights = tie_weights(code.max_data, code.max_run)
   for own_weights in weights.chunks(8) {
     for byte in 0..1 << own_weights.size {

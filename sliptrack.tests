@@ -25,7 +25,7 @@ test "a layout that makes no sense is refused" {
 }
 
 test "the sizes of words for 64 bits" {
-  for (max_run, size) in [(2, 95), (3, 75), (4, 70), (5, 68), (6, 67), (64, 67), (66, 66)] {
+  for (max_run, size) in [(2, 95), (3, 76), (4, 70), (5, 68), (6, 67), (64, 67), (66, 67)] {
     expect Layout.new(64, max_run, 2, max_run).word_size() == size
   }
 }
