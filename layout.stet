@@ -1,7 +1,7 @@
 // How words are encoded on a track, and where its heads stand.
 
 import ./cells { Cells }
-import ./repair
+import ./repair { Pass }
 import ./run_code { DataBits, RunCode, RunLimit }
 
 pub type Layout {
@@ -45,7 +45,8 @@ TooWide is Shown {
 
 pub data Mended {
   data: u64,
-  // The shift that puts the track back in line: -1 after a skip, 1 after a repeat, and otherwise 0.
+  // The shift that puts the track back in line: -1 for a skip and 1 for a repeat. A slip that comes
+  // after every head has read the word may be left out, and is then added to the next correction.
   correction: Int,
 }
 
@@ -90,9 +91,9 @@ pub fn Layout.max_data(self) -> u64 { @code.max_data }
 // The number of cells in an encoded word.
 pub fn Layout.word_size(self) -> Size { @code.word_size }
 
-// The number of samples that each head takes of a word: a blank, the word and another blank. It's
+// The number of samples that each head takes of a word: a blank, the word and two more blanks. It's
 // also the distance from one word to the next.
-pub fn Layout.reading_size(self) -> Size { @code.word_size + 2 }
+pub fn Layout.reading_size(self) -> Size { @code.word_size + 3 }
 
 // The number of shifts that it takes for every head to read a word.
 pub fn Layout.shifts_per_read(self) -> Int { @reading_size() + (@heads - 1) * @spacing }
@@ -108,32 +109,28 @@ pub fn Layout.decode(self, word: Cells) -> u64? { @code.decode(word) }
 
 // Recovers a word's data from what the heads saw, and says how to put the track back in line. The
 // readings are in the order in which the heads meet the word, and have `reading_size()` cells each.
-// It fails unless some word gives exactly these readings with one slip or none.
+// It fails unless some word gives exactly these readings with one slip or none, on a track that
+// began at most one cell out of line.
 pub fn Layout.mend(self, readings: [Cells]) -> Mended fails ReadError {
   claim never panics
   claim never allocates
 
-  claim if succeeds { -1 <= result.correction <= 1 }
+  claim if succeeds { -2 <= result.correction <= 2 }
 
   // It never guesses: the answer accounts for every cell that every head read.
   claim if succeeds {
-    any word: Cells {
-      @decode(word) == result.data and any shift in 0..=Int.max_value() {
-        repair.are_readings(readings, word.shl(1), @spacing, shift, -result.correction)
-      }
+    any pass: Pass {
+      pass.size == @reading_size()
+        and @decode(pass.word) == result.data
+        and pass.start + pass.slip == -result.correction
+        and any shift in 0..=Int.max_value() { pass.gives(readings, @spacing, shift) }
     }
   }
 
   if readings.size != @heads { fail :wrong_number_of_readings }
-  (leading, trailing) = (readings[0], readings[@heads - 1])
-  offset = repair.offset_shown(trailing, @reading_size())
-  slot = repair.fill_gap(leading, trailing, offset)
-  if slot.low & 1 != 0 or not repair.explains(slot, offset, readings, @spacing) {
-    fail :beyond_repair
-  }
-
-  word = slot.shr(1)
-  prove word.shl(1) == slot by bits
-  data = @decode(word) else fail :beyond_repair
-  Mended { data, correction: -offset }
+  pass =
+    repair.pass_shown(readings[0], readings[@heads - 1], @reading_size()) else fail :beyond_repair
+  if not pass.explains(readings, @spacing) { fail :beyond_repair }
+  data = @decode(pass.word) else fail :beyond_repair
+  Mended { data, correction: -(pass.start + pass.slip) }
 }

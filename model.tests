@@ -42,6 +42,17 @@ pub fn count_words(size: Int, max_run: Int) -> i128 {
   by_run.first_items(max_run - 1).sum()
 }
 
+// Counts the words of this size that end in 1 and have no longer run, whatever else they hold.
+pub fn count_end_marked(size: Int, max_run: Int) -> i128 {
+  var by_run: List<i128> = [1]
+  for _ in 1..size {
+    by_run.insert(0, by_run.sum())
+    by_run.truncate(max_run)
+  }
+
+  by_run.sum()
+}
+
 // Keeps the low bits of a generated number.
 pub fn fit(number: u64, data_bits: Int) -> u64 { number & (u64.max_value() >> (64 - data_bits)) }
 
@@ -75,13 +86,13 @@ pub fn sweep(
   samples.map(pack)
 }
 
-// Lays words along a tape, with a blank on each side of each.
+// Lays words along a tape, with a blank before each and two after it.
 pub fn tape(words: [U128], word_size: Int) -> List<Bool> {
   var cells = List<Bool>()
   for word in words {
     cells.push(false)
     cells.append(unpack(word, word_size))
-    cells.push(false)
+    cells.extend([false, false])
   }
 
   cells

@@ -2,38 +2,55 @@
 
 import ./cells { Cells, is_set }
 import ./layout { Layout, Mended }
-import ./repair { Offset, are_readings }
+import ./repair { Pass }
 
-// Any single skip or repeat is mended exactly, in any word that has its end mark and no long run.
-// An offset of 1 is a skip, -1 is a repeat, and 0 is a read with no slip.
+// Any single skip or repeat is mended, in any shift, in any word that has its marks and no long
+// run. A read may begin wherever one may end, so this holds for any number of reads in a row.
 pub fn mend_one_slip(
   layout: Layout,
-  word: Cells,
+  pass: Pass,
   data: u64,
   readings: [Cells],
   shift: Size,
-  offset: Offset,
 ) -> Mended {
-  proved require layout.decode(word) == data and word.bit_width() == layout.word_size()
-  proved require has_no_run_over(word, layout.word_size(), layout.max_run())
-  proved require readings.size == layout.heads
-  proved require are_readings(readings, word.shl(1), layout.spacing, shift, offset)
+  proved require layout.decode(pass.word) == data and has_marks(pass.word, layout.word_size())
+  proved require has_no_run_over(pass.word, layout.word_size(), layout.max_run())
+  proved require pass.size == layout.reading_size() and readings.size == layout.heads
+  proved require shift < layout.shifts_per_read() and pass.gives(readings, layout.spacing, shift)
 
-  // A skip in the last shift passes over no cell of the word, and no head sees it.
-  proved require shift < layout.shifts_per_read() - if offset == 1 { 1 } else { 0 }
-
-  claim succeeds and result.data == data and result.correction == -offset
-
-  spec slot = word.shl(1)
-  spec size = layout.reading_size()
   spec span = (layout.heads - 1) * layout.spacing
-  spec leading = readings[0]
-  spec trailing = readings[layout.heads - 1]
-  proof slot_of(word, layout.word_size())
-  proof repair.offset_is_shown(trailing, slot, size, shift - span, offset)
-  proof cells_change(word, layout.word_size(), layout.max_run(), shift - span, shift, offset)
-  proof repair.gap_is_filled(leading, trailing, slot, size, shift - span, shift, offset)
+
+  claim succeeds and result.data == data
+
+  // The track ends at most one cell out of line, and in line if this read didn't slip.
+  claim if succeeds {
+    (pass.start + pass.slip + result.correction).abs() <= pass.slip.abs()
+  }
+
+  claim if succeeds {
+    result.correction == -pass.start - if waits(pass, shift - span) { 0 } else { pass.slip }
+  }
+
   layout.mend(readings)
+}
+
+// Whether a slip's correction waits for the next read, if it comes after the last head has taken
+// `place` samples. It does once that head has read the end mark, unless it brings the mark back or
+// takes the head on to the next word's start mark.
+pub spec fn waits(pass: Pass, place: Int) -> Bool {
+  blanks_read = place + pass.start - (pass.size - 2)
+  if pass.slip == 1 {
+    blanks_read >= 0 and not (pass.start == 1 and pass.has_next)
+  } else {
+    blanks_read >= 1
+  }
+}
+
+// It begins and ends with 1, and doesn't end in 0001.
+pub spec fn has_marks(word: Cells, size: Int) -> Bool {
+  is_set(word, 0)
+    and word.bit_width() == size
+    and (is_set(word, size - 2) or is_set(word, size - 3) or is_set(word, size - 4))
 }
 
 // Among any `max_run + 1` cells in a row, two neighbors differ.
@@ -43,35 +60,4 @@ pub spec fn has_no_run_over(word: Cells, size: Int, max_run: Int) -> Bool {
 
 spec fn has_change(word: Cells, from: Int, to: Int) -> Bool {
   any i in from..to { is_set(word, i) != is_set(word, i + 1) }
-}
-
-proof fn slot_of(word: Cells, size: Int) {
-  require 2 <= size <= 93, word.bit_width() == size
-  claim repair.is_slot(word.shl(1), size + 2)
-  claim word.shl(1).low & 1 == 0 and word.shl(1).shr(1) == word by bits
-}
-
-// Between the places where the first head and the last slip, either a run ends or the word does.
-proof fn cells_change(word: Cells, size: Int, max_run: Int, early: Int, late: Int, offset: Offset) {
-  spec slot = word.shl(1)
-
-  require 2 <= size <= 93, word.bit_width() == size, has_no_run_over(word, size, max_run)
-  require 0 < max_run <= late - early, early < size + if offset == 1 { 1 } else { 2 }
-
-  claim offset == 0
-    or early <= 0
-    or (early == 1 and offset == -1)
-    or any i in early..late { i < size + 2 and is_set(slot, i) != is_set(slot, i + offset) }
-
-  slot_of(word, size)
-  cells.shifted_cells(word)
-  spec start = if offset == 1 { early - 1 } else { early - 2 }
-  if offset != 0 and start >= 0 {
-    if start + max_run < size {
-      prove has_change(word, start, start + max_run)
-      prove every i in 0..size { is_set(word, i) == is_set(slot, i + 1) }
-    } else {
-      prove is_set(slot, size) != is_set(slot, size + 1)
-    }
-  }
 }

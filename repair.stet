@@ -1,31 +1,78 @@
 // Lines up what the heads read, and fills one head's gap from another's reading.
 //
-// A reading covers a slot: a blank, a word that ends in 1, and another blank. It's right up to the
-// place where the track slipped, and out by one cell from there on. That place is earlier for the
-// trailing head than for the leading one. So in between, the leading head is still right while the
-// trailing head is already out. No run is long enough to cover that stretch, so the two disagree
-// somewhere in it. Up to there the slot is what the leading head read, and after that it's what the
-// trailing head read, moved by one cell.
-
-part proofs/repair
+// A reading covers a slot: a blank, a word that begins and ends with 1, and two more blanks. The
+// track may start a cell out of line and then slip, so a head can be up to two cells out. It still
+// reads all of the word but its start mark, and of other words it can only see the next start mark.
+//
+// A reading is out by one more cell, or one fewer, from the place where the track slipped. That
+// place is earlier for the trailing head than for the leading one. So in between, only the trailing
+// head has slipped. No run is long enough to cover that stretch, so the two disagree somewhere in
+// it. Up to there the word is what the leading head read, and after that it's what the trailing
+// head read, moved by one cell.
 
 import ./cells { Cells, is_set }
+import ./run_code
 
-// How far the track has got ahead: 1 after a skip, and -1 after a repeat.
+// How far the track is ahead, or how far a slip puts it ahead: 1 for a skip, and -1 for a repeat.
 pub type Offset = Int where -1 <= it <= 1
 
-pub type ReadingSize = Int where 5 <= it <= 97
+pub type ReadingSize = Int where 6 <= it <= 98
 
-// Tells a skip from a repeat by where the trailing head saw the end mark. Comparing the heads isn't
-// enough for that, since in 010101 the two kinds of slip look alike.
-pub inline fn offset_shown(trailing: Cells, size: ReadingSize) -> Offset {
-  (size - 1 - trailing.bit_width()).sign()
+// All that decides what the heads see in one read, except for which shift slipped.
+pub data Pass {
+  word: Cells,
+  size: ReadingSize,
+  // Whether another word follows. If not, the track is blank from here on.
+  has_next: Bool,
+  // Where the track was when the read began.
+  start: Offset,
+  slip: Offset,
 }
 
-// Returns the slot that the two heads were reading, if the track slipped just once.
-pub inline fn fill_gap(leading: Cells, trailing: Cells, offset: Offset) -> Cells {
-  if offset == 0 { return trailing }
-  aligned = moved(trailing, -offset)
+// Works out the pass from the first head's reading and the last's. It's right if some pass gives
+// them, and otherwise it may return anything.
+pub inline fn pass_shown(first: Cells, last: Cells, size: ReadingSize) -> Pass? {
+  has_next = sees_next_word(first, last, size)
+  (leading, trailing) = if has_next {
+    (cells.first(first, size - 1), cells.first(last, size - 1))
+  } else {
+    (first, last)
+  }
+
+  word_size = size - 3
+  slip = slip_shown(leading, trailing, word_size)
+  view = fill_gap(leading, trailing, slip)
+
+  // In line, one blank comes before the word.
+  blanks = view.bit_width() - word_size
+  if not 0 <= blanks <= 3 { return none }
+  word = run_code.with_start_mark(view.shr(blanks))
+
+  // A track only gets two cells out by slipping, even if that left the word whole.
+  if has_next { return Pass { word, size, has_next, start: 1, slip: 1 } }
+  if blanks == 3 { return Pass { word, size, has_next, start: -1, slip: -1 } }
+  Pass { word, size, has_next, start: 1 - blanks, slip }
+}
+
+// Whether the trailing head's last sample is the next word's start mark, as it is two cells ahead.
+// Two cells behind, it's this word's end mark. But then the leading head began with a blank, and
+// one of the two saw a 1 just before the end, since no word ends in 0001.
+inline fn sees_next_word(leading: Cells, trailing: Cells, size: ReadingSize) -> Bool {
+  trailing.bit_width() == size
+    and (leading.low & 1 == 1 or leading.bit_or(trailing).shr(size - 4).low & 7 == 0)
+}
+
+// Tells a skip from a repeat by how long the word looks, from where the leading head saw it start
+// to where the trailing head saw it end. Comparing the heads isn't enough for that, since in 010101
+// the two kinds of slip look alike.
+inline fn slip_shown(leading: Cells, trailing: Cells, word_size: Size) -> Offset {
+  (word_size - (trailing.bit_width() - leading.trailing_zeros())).sign()
+}
+
+// Returns what the heads would have read without the slip, though the start mark may be missing.
+inline fn fill_gap(leading: Cells, trailing: Cells, slip: Offset) -> Cells {
+  if slip == 0 { return trailing }
+  aligned = if slip > 0 { trailing.shl(1) } else { trailing.shr(1) }
 
   // They only agree if the track slipped before the trailing head reached the word.
   if leading == trailing { return aligned }
@@ -33,71 +80,55 @@ pub inline fn fill_gap(leading: Cells, trailing: Cells, offset: Offset) -> Cells
   cells.splice(leading, aligned, disagreement + 1)
 }
 
-// Whether one slip, in the same shift for every head, turns this slot into these readings. With an
-// offset of 0, it's whether they all equal the slot.
-pub inline fn explains(slot: Cells, offset: Offset, readings: [Cells], spacing: Size) -> Bool {
-  claim result
-    == any shift in 0..=Int.max_value() { are_readings(readings, slot, spacing, shift, offset) }
+// Whether the pass gives these readings, if it slips in the same shift for every head.
+pub inline fn Pass.explains(self, readings: [Cells], spacing: Size) -> Bool {
+  proved require @word.bit_width() == @size - 3
+  claim result == any shift in 0..=Int.max_value() { @gives(readings, spacing, shift) }
 
-  prove every reading in readings {
-    every place: Int {
-      if offset == 0 { is_reading(reading, slot, place, 0) == (reading == slot) }
-    }
-  } by {
-    possible_places(reading, slot, 0)
-  }
-
-  prove if offset == 0 {
-    are_readings(readings, slot, spacing, 0, 0) == readings.all(reading => reading == slot)
-  }
-
-  if offset == 0 { return readings.all(reading => reading == slot) }
-  slipped = moved(slot, offset)
+  steady = @view(@start)
+  if @slip == 0 { return readings.all(reading => reading == steady) }
+  slipped = @view(@start + @slip)
 
   // Each head narrows down the shifts in which the slip can have happened. It came after the last
-  // cell that doesn't match the slipped slot, and no later than the first that doesn't match the
-  // slot itself.
+  // cell that doesn't match the slipped view, and no later than the first that doesn't match the
+  // steady one.
   var earliest = 0, latest = Int.max_value()
   for head, reading in readings {
-    invariant earliest >= 0
-    invariant every shift in 0..=Int.max_value() {
-      (earliest <= shift <= latest) == are_readings(readings[..head], slot, spacing, shift, offset)
-    }
-
-    proof possible_places(reading, slot, offset)
     delay = head * spacing
     if reading != slipped {
       earliest = max(earliest, delay + reading.bit_xor(slipped).bit_width())
     }
 
-    if reading != slot {
-      latest = min(latest, delay + reading.bit_xor(slot).trailing_zeros())
+    if reading != steady {
+      latest = min(latest, delay + reading.bit_xor(steady).trailing_zeros())
     }
   }
 
-  prove (earliest <= latest) == are_readings(readings, slot, spacing, earliest, offset)
   earliest <= latest
 }
 
-// Returns the row as it's read on a track that's this far ahead.
-inline fn moved(row: Cells, offset: Offset) -> Cells {
-  if offset > 0 { row.shr(1) } else if offset < 0 { row.shl(1) } else { row }
+// Returns what a head reads on a track that stays this far ahead.
+inline fn Pass.view(self, offset: Int) -> Cells {
+  require -2 <= offset <= 2
+
+  own = @word.shl(3).shr(2 + offset)
+  if @has_next and offset == 2 { own.bit_or(Cells { low: 1 }.shl(@size - 1)) } else { own }
+}
+
+// Whether a cell is 1, counting from the blank before the word. The others that a head can reach,
+// from 2 before the slot to 2 after it, are blank but for the next word's start mark.
+pub spec fn Pass.cell(self, place: Int) -> Bool {
+  is_set(@word, place - 1) or (@has_next and place == @size + 1)
 }
 
 // Whether this is what a head reads if the track slips after it has taken `place` samples.
-pub spec fn is_reading(reading: Cells, slot: Cells, place: Int, offset: Int) -> Bool {
+pub spec fn Pass.is_reading(self, reading: Cells, place: Int) -> Bool {
   every i in 0..128 {
-    is_set(reading, i) == is_set(slot, if i < place { i } else { i + offset })
+    is_set(reading, i) == (i < @size and @cell(i + @start + if i < place { 0 } else { @slip }))
   }
 }
 
 // Whether this is what the heads read if the track slips in this shift.
-pub spec fn are_readings(
-  readings: [Cells],
-  slot: Cells,
-  spacing: Int,
-  shift: Int,
-  offset: Int,
-) -> Bool {
-  every head, reading in readings { is_reading(reading, slot, shift - head * spacing, offset) }
+pub spec fn Pass.gives(self, readings: [Cells], spacing: Int, shift: Int) -> Bool {
+  every head, reading in readings { @is_reading(reading, shift - head * spacing) }
 }

@@ -30,6 +30,16 @@ test "the sizes of words for 64 bits" {
   }
 }
 
+test "a word and its blanks take at most three cells more than an end mark and two blanks need" {
+  max_run = each(2, 3, 4, 5, 6, 7, 8, 32, 63, 64, 65)
+  for data_bits in 1..=64 {
+    size = Layout.new(data_bits, max_run, 2, max_run).reading_size()
+
+    // No word that saves a fourth cell could hold the data.
+    expect model.count_end_marked(size - 2 - 4, max_run) < i128(1) << data_bits
+  }
+}
+
 test "data that's too wide is refused, and isn't cut short" {
   byte = Layout.new(8, 3, 2, 3)
   expect byte.decode(byte.encode(255)) == 255
@@ -40,24 +50,35 @@ test "a word of zeros is stored with no runs at all" {
   expect Layout.new(4, 3, 2, 3).encode(0) == model.row("1010101")
 }
 
-// What the heads read when `word` is alone on the model's tape.
-fn readings_of(layout: Layout, word: Cells, faults: [model.Fault]) -> List<Cells> {
-  tape = model.tape([word], layout.word_size())
-  model.sweep(tape, 0, tape.size, layout.heads, layout.spacing, faults)
-}
-
-// Every way to read a word with one slip or none, and what mending it should give.
+// Every way to read a word with one slip or none, on a track that begins at most one cell out of
+// line, and what mending it should give. The word is the last on the tape, or between two others.
 fn single_slips(layout: Layout, data: u64) -> List<(List<Cells>, Mended)> {
   word = layout.encode(data)
+  size = layout.word_size() + 3
+  span = (layout.heads - 1) * layout.spacing
   var cases = List<(List<Cells>, Mended)>()
-  cases.push((readings_of(layout, word, []), Mended { data, correction: 0 }))
-  last_shift = layout.word_size() + 1 + (layout.heads - 1) * layout.spacing
-  for shift in 0..=last_shift {
-    for extra in [-1, 1] {
-      // A skip in the very last shift passes over blanks alone, so no head can see it.
-      correction = if shift == last_shift and extra == 1 { 0 } else { -extra }
-      readings = readings_of(layout, word, [model.Fault { shift, extra }])
-      cases.push((readings, Mended { data, correction }))
+  for has_next in [false, true] {
+    tape = model.tape(List.filled(if has_next { 3 } else { 1 }, word), layout.word_size())
+    for start in -1..=1 {
+      first_cell = start + if has_next { size } else { 0 }
+      steady = model.sweep(tape, first_cell, size, layout.heads, layout.spacing, [])
+      cases.push((steady, Mended { data, correction: -start }))
+
+      // In this shift, the last head should reach the word's last cell.
+      word_ends = span + layout.word_size() - start
+      for shift in 0..size + span {
+        for extra in [-1, 1] {
+          // A later slip shows only if it brings back that cell, or reaches the next word.
+          shows = shift <= word_ends
+            or if extra == -1 { shift == word_ends + 1 } else { start == 1 and has_next }
+
+          fault = model.Fault { shift, extra }
+          readings = model.sweep(tape, first_cell, size, layout.heads, layout.spacing, [fault])
+          cases.push(
+            (readings, Mended { data, correction: -start - if shows { extra } else { 0 } })
+          )
+        }
+      }
     }
   }
 

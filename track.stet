@@ -1,8 +1,9 @@
 // A simulated track, whose words slide past fixed heads and sometimes slip.
 //
-// Each word lies in a slot, between two blank cells. Head 0 meets it first, and each other head
-// `spacing` shifts after the one before. A head takes a sample after each shift, for as long as the
-// slot should be under it. So shift t of a read should bring cell t - h * spacing to head h.
+// Each word lies in a slot, with one blank before it and two after. Head 0 meets it first, and each
+// other head `spacing` shifts after the one before. A head takes a sample after each shift, for as
+// long as the slot should be under it. So shift t of a read should bring cell t - h * spacing to
+// head h.
 
 import u128
 import ./cells { Cells }

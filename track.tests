@@ -8,15 +8,15 @@ type Faults = List<(Bool, u16)> where it.size <= 4
 test "each head sees the same slip at a different place" {
   var track = Track.new(Layout.new(3, 2, 2, 2), 1)
   track.write(0, 4)
-  expect track.sense(0) == [model.row("010110010"), model.row("010110010")]
+  expect track.sense(0) == [model.row("0101100100"), model.row("0101100100")]
 
   // Head 0 misses cell 5, and head 1 misses cell 3.
-  expect track.sense(0, [:skip(5)]) == [model.row("010110100"), model.row("010100100")]
+  expect track.sense(0, [:skip(5)]) == [model.row("0101101000"), model.row("0101001000")]
   expect track.offset == 1
 
   // Head 0 reads cell 3 twice, and head 1 reads cell 1 twice.
   track.shift(-1)
-  expect track.sense(0, [:repeat(4)]) == [model.row("010111001"), model.row("011011001")]
+  expect track.sense(0, [:repeat(4)]) == [model.row("0101110010"), model.row("0110110010")]
   expect track.offset == -1
 }
 
@@ -31,7 +31,7 @@ test "the heads see what they would on a tape that moves a cell at a time" (
   layout = Layout.new(data_bits, spacing, heads, spacing)
   words = numbers.map(number => layout.encode(model.fit(number, data_bits)))
   tape = model.tape(words, layout.word_size())
-  size = layout.word_size() + 2
+  size = layout.word_size() + 3
 
   var slips = List<Slip>(), faults = List<model.Fault>()
   for (is_skip, number) in drawn {
@@ -79,12 +79,12 @@ test "a track that slips once in a read acts like a plain list" (
       }
       :read(index) => expect track.read(index) == Mended { data: stored[index], correction: 0 }
       :read_with_skip(index, number) => {
-        // The next test has the last shift.
-        slip = Slip.skip(Int(number) % (shifts - 1))
+        // A later slip may wait for the next read.
+        slip = Slip.skip(Int(number) % (shifts - 2))
         expect track.read(index, [slip]) == Mended { data: stored[index], correction: -1 }
       }
       :read_with_repeat(index, number) => {
-        slip = Slip.repeat(Int(number) % shifts)
+        slip = Slip.repeat(Int(number) % (shifts - 1))
         expect track.read(index, [slip]) == Mended { data: stored[index], correction: 1 }
       }
     }
@@ -93,13 +93,16 @@ test "a track that slips once in a read acts like a plain list" (
   }
 }
 
-test "a skip after the whole word has passed is corrected by the next read" (a: u64, b: u64) {
+test "a slip after the whole word has passed is corrected by the next read" (a: u64, b: u64) {
   var track = Track.new(Layout.new(64, 6, 2, 6), 2)
   track.write(0, a)
   track.write(1, b)
   last_shift = track.layout.shifts_per_read() - 1
-  expect track.read(0, [:skip(last_shift)]) == Mended { data: a, correction: 0 }
-  expect track.read(1) == Mended { data: b, correction: -1 }
+  (slip, correction) =
+    each((Slip.skip(last_shift - 1), -1), (Slip.skip(last_shift), -1), (Slip.repeat(last_shift), 1))
+
+  expect track.read(0, [slip]) == Mended { data: a, correction: 0 }
+  expect track.read(1) == Mended { data: b, correction }
   expect track.offset == 0
 }
 

@@ -18,7 +18,10 @@ fn show_read(edit track: Track, index: Int, slips: [Slip]) {
 
   size = track.layout.word_size()
   Console.print("word {index}, with slips {slips}")
-  for head, reading in readings { Console.print("  head {head}  {draw(reading, size + 2)}") }
+  for head, reading in readings {
+    Console.print("  head {head}  {draw(reading, track.layout.reading_size())}")
+  }
+
   Console.print("  mended   {draw(track.layout.encode(mended.data), size)}")
   letters = u32(mended.data).be_bytes().utf8_lossy()
   Console.print("  holds \"{letters}\", and the corrective shift is {mended.correction}\n")

@@ -8,23 +8,23 @@ test "the demo mends a skip and a repeat" {
     32 bits take 36 cells, with no run longer than 4.
 
     word 0, with slips []
-      head 0  .#..##..#.##..###..#.#..#..###..##..#.
-      head 1  .#..##..#.##..###..#.#..#..###..##..#.
-      head 2  .#..##..#.##..###..#.#..#..###..##..#.
+      head 0  .#..##..#.##..###..#.#..#..###..##..#..
+      head 1  .#..##..#.##..###..#.#..#..###..##..#..
+      head 2  .#..##..#.##..###..#.#..#..###..##..#..
       mended   #..##..#.##..###..#.#..#..###..##..#
       holds "mind", and the corrective shift is 0
 
     word 1, with slips [skip(14)]
-      head 0  .###....#.###.#.#.#...##...####..#.#..
-      head 1  .###....#.##.##.#.#...##...####..#.#..
-      head 2  .###....#.##.##.#.#...##...####..#.#..
+      head 0  .###....#.###.#.#.#...##...####..#.#...
+      head 1  .###....#.##.##.#.#...##...####..#.#...
+      head 2  .###....#.##.##.#.#...##...####..#.#...
       mended   ###....#.###.##.#.#...##...####..#.#
       holds " the", and the corrective shift is -1
 
     word 2, with slips [repeat(22)]
-      head 0  .##.##.###....#.#..#.##..#...####..#.#
-      head 1  .##.##.###....#.#..##.#..#...####..#.#
-      head 2  .##.##.###....#.#...#.#..#...####..#.#
+      head 0  .##.##.###....#.#..#.##..#...####..#.#.
+      head 1  .##.##.###....#.#..##.#..#...####..#.#.
+      head 2  .##.##.###....#.#...#.#..#...####..#.#.
       mended   ##.##.###....#.#..#.#..#...####..#.#
       holds " gap", and the corrective shift is 1
 
