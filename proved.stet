@@ -13,7 +13,7 @@ pub fn mend_one_slip(
   readings: [Cells],
   shift: Size,
 ) -> Mended {
-  proved require layout.decode(pass.word) == data and has_marks(pass.word, layout.word_size())
+  proved require layout.decode(pass.word) == data and pass.has_marks()
   proved require has_no_run_over(pass.word, layout.word_size(), layout.max_run())
   proved require pass.size == layout.reading_size() and readings.size == layout.heads
   proved require shift < layout.shifts_per_read() and pass.gives(readings, layout.spacing, shift)
@@ -31,6 +31,16 @@ pub fn mend_one_slip(
     result.correction == -pass.start - if waits(pass, shift - span) { 0 } else { pass.slip }
   }
 
+  spec early = shift - span
+  proof cells_change(Pass { ..pass, has_next: false }, layout.max_run(), early, shift)
+  proof repair.pass_is_shown(pass, readings[0], readings[layout.heads - 1], early, shift)
+  prove every head, reading in readings {
+    repair.as_seen(pass, early, shift).is_reading(reading, shift - head * layout.spacing)
+  } by {
+    repair.reads_as_seen(pass, reading, early, shift - head * layout.spacing, shift)
+  }
+
+  prove repair.as_seen(pass, early, shift).gives(readings, layout.spacing, shift)
   layout.mend(readings)
 }
 
@@ -46,13 +56,6 @@ pub spec fn waits(pass: Pass, place: Int) -> Bool {
   }
 }
 
-// It begins and ends with 1, and doesn't end in 0001.
-pub spec fn has_marks(word: Cells, size: Int) -> Bool {
-  is_set(word, 0)
-    and word.bit_width() == size
-    and (is_set(word, size - 2) or is_set(word, size - 3) or is_set(word, size - 4))
-}
-
 // Among any `max_run + 1` cells in a row, two neighbors differ.
 pub spec fn has_no_run_over(word: Cells, size: Int, max_run: Int) -> Bool {
   every start in 0..size - max_run { has_change(word, start, start + max_run) }
@@ -60,4 +63,25 @@ pub spec fn has_no_run_over(word: Cells, size: Int, max_run: Int) -> Bool {
 
 spec fn has_change(word: Cells, from: Int, to: Int) -> Bool {
   any i in from..to { is_set(word, i) != is_set(word, i + 1) }
+}
+
+// Between the places where the first head and the last slip, either a run ends or the word does.
+proof fn cells_change(pass: Pass, max_run: Int, early: Int, late: Int) {
+  spec size = pass.size - 3
+
+  require pass.has_marks(), not pass.has_next, has_no_run_over(pass.word, size, max_run)
+  require 0 < max_run <= late - early
+
+  claim repair.has_change_between(pass, early, late)
+
+  cells.last_set_cell(pass.word)
+  spec from = early + pass.start - if pass.slip == 1 { 1 } else { 2 }
+  if pass.slip != 0 and 0 <= from < size {
+    if from + max_run < size {
+      prove has_change(pass.word, from, from + max_run)
+      prove every i in 0..size { is_set(pass.word, i) == pass.cell(i + 1) }
+    } else {
+      prove pass.cell(size) != pass.cell(size + 1)
+    }
+  }
 }

@@ -10,6 +10,8 @@
 // it. Up to there the word is what the leading head read, and after that it's what the trailing
 // head read, moved by one cell.
 
+part proofs/repair
+
 import ./cells { Cells, is_set }
 import ./run_code
 
@@ -32,6 +34,8 @@ pub data Pass {
 // Works out the pass from the first head's reading and the last's. It's right if some pass gives
 // them, and otherwise it may return anything.
 pub inline fn pass_shown(first: Cells, last: Cells, size: ReadingSize) -> Pass? {
+  claim if result is some(pass) { pass.size == size and pass.word.bit_width() == size - 3 }
+
   has_next = sees_next_word(first, last, size)
   (leading, trailing) = if has_next {
     (cells.first(first, size - 1), cells.first(last, size - 1))
@@ -47,6 +51,7 @@ pub inline fn pass_shown(first: Cells, last: Cells, size: ReadingSize) -> Pass? 
   blanks = view.bit_width() - word_size
   if not 0 <= blanks <= 3 { return none }
   word = run_code.with_start_mark(view.shr(blanks))
+  proof width_of_word(view, blanks)
 
   // A track only gets two cells out by slipping, even if that left the word whole.
   if has_next { return Pass { word, size, has_next, start: 1, slip: 1 } }
@@ -85,6 +90,18 @@ pub inline fn Pass.explains(self, readings: [Cells], spacing: Size) -> Bool {
   proved require @word.bit_width() == @size - 3
   claim result == any shift in 0..=Int.max_value() { @gives(readings, spacing, shift) }
 
+  prove every reading in readings {
+    every place: Int {
+      if @slip == 0 { @is_reading(reading, place) == (reading == @view(@start)) }
+    }
+  } by {
+    possible_places(self, reading)
+  }
+
+  prove if @slip == 0 {
+    @gives(readings, spacing, 0) == readings.all(reading => reading == @view(@start))
+  }
+
   steady = @view(@start)
   if @slip == 0 { return readings.all(reading => reading == steady) }
   slipped = @view(@start + @slip)
@@ -94,6 +111,12 @@ pub inline fn Pass.explains(self, readings: [Cells], spacing: Size) -> Bool {
   // steady one.
   var earliest = 0, latest = Int.max_value()
   for head, reading in readings {
+    invariant earliest >= 0
+    invariant every shift in 0..=Int.max_value() {
+      (earliest <= shift <= latest) == @gives(readings[..head], spacing, shift)
+    }
+
+    proof possible_places(self, reading)
     delay = head * spacing
     if reading != slipped {
       earliest = max(earliest, delay + reading.bit_xor(slipped).bit_width())
@@ -104,6 +127,7 @@ pub inline fn Pass.explains(self, readings: [Cells], spacing: Size) -> Bool {
     }
   }
 
+  prove (earliest <= latest) == @gives(readings, spacing, earliest)
   earliest <= latest
 }
 
@@ -113,6 +137,14 @@ inline fn Pass.view(self, offset: Int) -> Cells {
 
   own = @word.shl(3).shr(2 + offset)
   if @has_next and offset == 2 { own.bit_or(Cells { low: 1 }.shl(@size - 1)) } else { own }
+}
+
+// Whether the word begins and ends with 1, and doesn't end in 0001.
+pub spec fn Pass.has_marks(self) -> Bool {
+  end = @size - 4
+  is_set(@word, 0)
+    and @word.bit_width() == end + 1
+    and (is_set(@word, end - 1) or is_set(@word, end - 2) or is_set(@word, end - 3))
 }
 
 // Whether a cell is 1, counting from the blank before the word. The others that a head can reach,

@@ -53,3 +53,47 @@ pub proof fn same_cells(a: Cells, b: Cells) {
   require every i in 0..128 { is_set(a, i) == is_set(b, i) }
   claim a == b
 }
+
+pub proof fn cells_moved_up(row: Cells, count: Int) {
+  require 0 <= count <= 4
+  claim every i in 0..128 { is_set(row.shl(count), i) == is_set(row, i - count) } by bits
+}
+
+pub proof fn cells_moved_down(row: Cells, count: Int) {
+  require 0 <= count <= 4
+  claim every i in 0..128 { is_set(row.shr(count), i) == is_set(row, i + count) } by bits
+}
+
+pub proof fn with_cell_set(row: Cells, place: Int) {
+  require 0 <= place < 128
+  claim every i in 0..128 {
+    is_set(row.bit_or(Cells { low: 1 }.shl(place)), i) == (i == place or is_set(row, i))
+  } by bits
+}
+
+pub proof fn first_cells(row: Cells, count: Place) {
+  claim every i in 0..128 {
+    is_set(first(row, count), i) == (i < count and is_set(row, i))
+  } by bits
+}
+
+pub proof fn three_cells(a: Cells, b: Cells, place: Int) {
+  require 0 <= place < 125
+  claim (a.bit_or(b).shr(place).low & 7 != 0)
+    == (is_set(a, place)
+      or is_set(a, place + 1)
+      or is_set(a, place + 2)
+      or is_set(b, place)
+      or is_set(b, place + 1)
+      or is_set(b, place + 2)) by bits
+}
+
+pub proof fn first_set_cell(row: Cells) {
+  spec at = row.trailing_zeros()
+
+  claim every i in 0..128 {
+    if i < at { not is_set(row, i) }
+  } by bits
+
+  claim at == 128 or (0 <= at < 128 and is_set(row, at)) by bits
+}
