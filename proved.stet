@@ -40,7 +40,6 @@ pub fn mend_one_slip(
     repair.reads_as_seen(pass, reading, early, shift - head * layout.spacing, shift)
   }
 
-  prove repair.as_seen(pass, early, shift).gives(readings, layout.spacing, shift)
   layout.mend(readings)
 }
 

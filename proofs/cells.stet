@@ -87,13 +87,3 @@ pub proof fn three_cells(a: Cells, b: Cells, place: Int) {
       or is_set(b, place + 1)
       or is_set(b, place + 2)) by bits
 }
-
-pub proof fn first_set_cell(row: Cells) {
-  spec at = row.trailing_zeros()
-
-  claim every i in 0..128 {
-    if i < at { not is_set(row, i) }
-  } by bits
-
-  claim at == 128 or (0 <= at < 128 and is_set(row, at)) by bits
-}

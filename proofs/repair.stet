@@ -36,9 +36,6 @@ proof fn word_cells(pass: Pass) {
   claim every i: Int {
     if i < 0 or i >= pass.size - 3 { not is_set(pass.word, i) }
   }
-
-  cells.last_set_cell(pass.word)
-  cells.outside_is_blank(pass.word)
 }
 
 proof fn width_of_word(view: Cells, blanks: Int) {
@@ -53,7 +50,6 @@ proof fn width_of_word(view: Cells, blanks: Int) {
   cells.cells_moved_down(view, blanks)
   start_mark_cells(moved)
   cells.last_set_cell(run_code.with_start_mark(moved))
-  prove is_set(run_code.with_start_mark(moved), view.bit_width() - blanks - 1)
 }
 
 proof fn start_mark_cells(row: Cells) {
@@ -72,8 +68,6 @@ proof fn view_cells(pass: Pass, offset: Int) {
   spec own = pass.word.shl(3).shr(2 + offset)
   cells.cells_moved_up(pass.word, 3)
   cells.cells_moved_down(pass.word.shl(3), 2 + offset)
-  cells.outside_is_blank(pass.word.shl(3))
-  prove every i in 0..128 { is_set(own, i) == is_set(pass.word, i + offset - 1) }
   cells.with_cell_set(own, pass.size - 1)
 }
 
@@ -105,12 +99,9 @@ proof fn next_word_is_seen(pass: Pass, leading: Cells, trailing: Cells, early: I
 
   word_cells(pass)
   cells.last_set_cell(trailing)
-  cells.outside_is_blank(leading)
-  cells.outside_is_blank(trailing)
   prove (trailing.bit_width() == size) == is_set(trailing, size - 1)
   prove (leading.low & 1 == 1) == is_set(leading, 0) by bits
   cells.three_cells(leading, trailing, size - 4)
-  prove is_set(leading, 0) == pass.cell(pass.start + if late > 0 { 0 } else { pass.slip })
 }
 
 // Without the next word's start mark, a reading is that of the last word on a track.
@@ -118,7 +109,6 @@ proof fn next_word_is_dropped(pass: Pass, reading: Cells, place: Int) {
   require pass.has_marks(), pass.start + pass.slip == 2, pass.is_reading(reading, place)
   claim Pass { ..pass, has_next: false }.is_reading(cells.first(reading, pass.size - 1), place)
 
-  word_cells(pass)
   cells.first_cells(reading, pass.size - 1)
 }
 
@@ -146,7 +136,6 @@ proof fn start_is_shown(pass: Pass, reading: Cells, place: Int) {
   }
 
   word_cells(pass)
-  cells.first_set_cell(reading)
   prove if is_before_word(pass, place) { is_set(reading, 1 - pass.start - pass.slip) }
   prove if place + pass.start > 1 { is_set(reading, 1 - pass.start) }
 }
@@ -183,10 +172,8 @@ proof fn gap_is_filled(pass: Pass, leading: Cells, trailing: Cells, early: Int, 
   claim shows_word(pass, fill_gap(leading, trailing, pass.slip), pass.start)
 
   word_cells(pass)
-  cells.outside_is_blank(trailing)
   cells.shifted_cells(trailing)
   spec aligned = if pass.slip > 0 { trailing.shl(1) } else { trailing.shr(1) }
-  prove every i in 0..128 { is_set(aligned, i) == is_set(trailing, i - pass.slip) }
   prove every i in 0..128 {
     if i > early and i + pass.start > 1 {
       is_set(aligned, i) == is_set(pass.word, i + pass.start - 1)
@@ -212,8 +199,6 @@ proof fn word_is_shown(pass: Pass, row: Cells, offset: Int) {
 
   word_cells(pass)
   cells.last_set_cell(row)
-  prove is_set(row, pass.size - 3 - offset)
-  cells.outside_is_blank(row)
   cells.cells_moved_down(row, 1 - offset)
   spec moved = row.shr(1 - offset)
   start_mark_cells(moved)
@@ -270,12 +255,7 @@ proof fn view_is_shown(pass: Pass, leading: Cells, trailing: Cells, early: Int, 
   claim run_code.with_start_mark(view.shr(1 - offset)) == pass.word
 
   slip_is_shown(pass, leading, trailing, early, late)
-  if slip == 0 {
-    word_cells(pass)
-    prove shows_word(pass, trailing, offset)
-  } else {
-    gap_is_filled(pass, leading, trailing, early, late)
-  }
+  if slip == 0 { word_cells(pass) } else { gap_is_filled(pass, leading, trailing, early, late) }
 
   word_is_shown(pass, view, offset)
 }
@@ -284,6 +264,4 @@ proof fn view_is_shown(pass: Pass, leading: Cells, trailing: Cells, early: Int, 
 pub proof fn reads_as_seen(pass: Pass, reading: Cells, early: Int, place: Int, late: Int) {
   require pass.has_marks(), early <= place <= late, pass.is_reading(reading, place)
   claim as_seen(pass, early, late).is_reading(reading, place)
-
-  word_cells(pass)
 }
