@@ -11,12 +11,13 @@ pub fn mend_one_slip(
   pass: Pass,
   data: u64,
   readings: [Cells],
-  shift: Size,
+  shift: Int,
 ) -> Mended {
   proved require layout.decode(pass.word) == data and pass.has_marks()
   proved require has_no_run_over(pass.word, layout.word_size(), layout.max_run())
   proved require pass.size == layout.reading_size() and readings.size == layout.heads
-  proved require shift < layout.shifts_per_read() and pass.gives(readings, layout.spacing, shift)
+  proved require 0 <= shift < layout.shifts_per_read()
+    and pass.gives(readings, layout.spacing, shift)
 
   spec span = (layout.heads - 1) * layout.spacing
 

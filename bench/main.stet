@@ -39,7 +39,7 @@ fn time_layout(max_run: Int) {
   for index in 0..word_count {
     data.push(rng.next())
     words.push(layout.encode(data[index]))
-    shift = rng.below(layout.shifts_per_read() - 1)
+    shift = rng.below(layout.shifts_per_read())
     slips.push(if rng.chance(0.5) { :skip(shift) } else { :repeat(shift) })
     track.write(index, data[index])
     clean.append(track.sense(index))
