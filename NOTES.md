@@ -18,4 +18,5 @@ None.
 - A read that fails applies no correction, so the track stays where the slips left it.
 - A read's slips may be listed in any order, and two in the same shift add up.
 - The track is blank beyond its ends. A track that's far out of line reads a neighbor's cells, or those blanks.
+- The run limit counts the start mark as part of the next cell's run, even if the two differ. So the first run after the mark is always shorter than the limit.
 - The spacing is judged against the run limit that was asked for, even if the words are too short to have so long a run.
