@@ -60,6 +60,31 @@ test "a write that's refused leaves the word as it was" {
   expect track.sense(0) == before
 }
 
+test "a write lands in the word that it names, and leaves the track where it was" {
+  var track = Track.new(Layout.new(8, 3, 2, 3), 3)
+  offset = each(-1, 1, track.layout.reading_size(), -1000)
+  track.shift(offset)
+  track.write(1, 77)
+  expect track.offset == offset
+  expect track.write(1, 256) fails TooWide { .. }
+  expect track.offset == offset
+
+  track.shift(-offset)
+  for index, data in [0, 77, 0] {
+    expect track.read(index) == Mended { data: u64(data), correction: 0 }
+  }
+}
+
+test "a slip that's waiting is still corrected after a write" {
+  var track = Track.new(Layout.new(8, 3, 2, 3), 2)
+  last = track.layout.shifts_per_read() - 1
+  (slip, correction) = each((Slip.skip(last), -1), (Slip.repeat(last), 1))
+  expect track.read(0, [slip]).correction == 0
+  track.write(1, 77)
+  expect track.read(1) == Mended { data: 77, correction }
+  expect track.offset == 0
+}
+
 type Word = Int where 0 <= it < 3
 type Step = write(Word, u64) | read(Word) | read_with_skip(Word, u16) | read_with_repeat(Word, u16)
 
@@ -200,8 +225,10 @@ test "any number of reads that slip once each, in any shift, give what was store
   for use in uses {
     match use {
       :store(index, number) => {
+        offset = track.offset
         stored[index] = model.fit(number, data_bits)
         track.write(index, stored[index])
+        expect track.offset == offset
       }
       :load(index) => expect_good_read(edit track, index, [], stored[index])
       :load_with_skip(index, when) => {
