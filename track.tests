@@ -1,3 +1,5 @@
+import sim
+import tasks
 import ./model
 import ./run_code { DataBits }
 
@@ -83,6 +85,40 @@ test "a slip that's waiting is still corrected after a write" {
   track.write(1, 77)
   expect track.read(1) == Mended { data: 77, correction }
   expect track.offset == 0
+}
+
+type Call = sense(Int, List<Slip>) | read(Int, List<Slip>) | write(Int)
+
+// Whether the call panics, on a track of two words that's this far out of line. A read of that
+// track takes 12 shifts.
+fn panics(call: Call, offset: Int) -> Bool {
+  sim.allow_panics(1)
+  tasks.isolated(() => {
+    var track = Track.new(Layout.new(3, 2, 2, 2), 2)
+    track.shift(offset)
+    match call {
+      :sense(index, slips) => _ = track.sense(index, slips)
+      :read(index, slips) => _ = track.read(index, slips) catch _ {}
+      :write(index) => track.write(index, 0)
+    }
+
+    false
+  }) catch tasks.StopReport(_) {
+    true
+  }
+}
+
+test "just the indexes that are out of range panic, even on a track that's out of line" {
+  index = each(-1..=2)
+  call = each(Call.sense(index, []), Call.read(index, []), Call.write(index))
+  expect panics(call, offset: each(-1..=1)) == (index is -1 | 2)
+}
+
+test "just the shift numbers that are out of range panic, wherever they are in the list" {
+  shift = each(0, 11, 12, 13, 1 << 56)
+  slip = each(Slip.skip(shift), Slip.repeat(shift))
+  slips: List<Slip> = each([slip], [slip, :skip(3)], [:repeat(3), slip])
+  expect panics(each(Call.sense(0, slips), Call.read(0, slips)), offset: 0) == (shift >= 12)
 }
 
 type Word = Int where 0 <= it < 3
