@@ -6,6 +6,8 @@ import ./cells
 import ./layout
 import ./track
 
+pub type ShiftNumber = track.ShiftNumber
+
 pub type Cells = cells.Cells
 pub type Layout = layout.Layout
 pub type Mended = layout.Mended

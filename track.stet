@@ -11,8 +11,11 @@ import ./layout { Layout, Mended, ReadError, TooWide }
 
 // A shift that goes wrong. It has that shift's number, from 0 to below `shifts_per_read()`.
 pub type Slip =
-  | skip(Size)    // The track moves two cells, so each head misses one.
-  | repeat(Size)  // The track stays still, so each head reads a cell twice.
+  | skip(ShiftNumber)    // The track moves two cells, so each head misses one.
+  | repeat(ShiftNumber)  // The track stays still, so each head reads a cell twice.
+
+// A read can take more shifts than a Size can count.
+pub type ShiftNumber = Int where it >= 0
 
 pub type Track {
   pub readonly layout: Layout,
@@ -81,7 +84,7 @@ fn Track.view(self, index: Int) -> Cells {
 // The track is blank before its first word and after its last.
 fn Track.slot(self, index: Int) -> Cells { @slots.get(index) else u128.zero }
 
-fn Slip.shift_number(self) -> Size {
+fn Slip.shift_number(self) -> ShiftNumber {
   match self {
     :skip(number) | :repeat(number) => number
   }

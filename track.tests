@@ -115,10 +115,16 @@ test "just the indexes that are out of range panic, even on a track that's out o
 }
 
 test "just the shift numbers that are out of range panic, wherever they are in the list" {
-  shift = each(0, 11, 12, 13, 1 << 56)
+  shift = each(0, 11, 12, 13, Int.max_value())
   slip = each(Slip.skip(shift), Slip.repeat(shift))
   slips: List<Slip> = each([slip], [slip, :skip(3)], [:repeat(3), slip])
   expect panics(each(Call.sense(0, slips), Call.read(0, slips)), offset: 0) == (shift >= 12)
+}
+
+test "a shift number can't be negative" {
+  sim.allow_panics(1)
+  (shift, is_skip) = (each(-1, Int.min_value()), each(false, true))
+  expect tasks.isolated(() => if is_skip { Slip.skip(shift) } else { Slip.repeat(shift) }) fails _
 }
 
 type Word = Int where 0 <= it < 3
@@ -175,6 +181,15 @@ test "two slips the same way are refused, and leave the track where they put it"
 
   track.shift(-2)
   expect track.read(0) == Mended { data, correction: 0 }
+}
+
+test "the last shifts can slip even if the heads are as far apart as they may be" {
+  var track = Track.new(Layout.new(64, 6, 2, 1 << 56), 1)
+  track.write(0, 77)
+  last = track.layout.shifts_per_read() - 1
+  expect track.read(0, [:skip(last - 30)]) == Mended { data: 77, correction: -1 }
+  expect track.read(0, [:repeat(last)]) == Mended { data: 77, correction: 0 }
+  expect track.read(0) == Mended { data: 77, correction: 1 }
 }
 
 fn track_with_two_words() -> Track {
