@@ -13,8 +13,10 @@
 // looks after the blanks between them. Their last ties are 110, which come just before the first
 // pattern whose last tie is 1. So passing over them only makes the last tie lighter.
 
+part proofs/weights
+
 import u128
-import ./cells { Cells, Place }
+import ./cells { Cells, Place, is_set }
 
 pub type DataBits = Int where 1 <= it <= 64
 
@@ -102,12 +104,18 @@ pub inline fn RunCode.decode(self, word: Cells) -> u64? {
 
 // Returns the weight of each tie, for the fewest ties that can count up to max_data.
 fn tie_weights(max_data: u64, max_run: RunLimit) -> List<u64> {
+  claim are_weights(result, max_run) and max_data < capacity(result, result.size, max_run)
+
   var weights = List<i128>()
   loop {
+    invariant every tie, weight in weights { weight == pattern_count(tie, max_run, max_run) }
+
     // A pattern has fewer than max_run ones, a zero and then any shorter pattern. Or it's all ones,
     // if it's short enough for that with the start mark's.
     var patterns = i128(Int(weights.size + 1 < max_run))
     for weight in weights.last_items(max_run) { patterns += weight }
+    proof count_is_a_sum(weights, max_run, max_run)
+    prove patterns == pattern_count(weights.size, max_run, max_run)
     passed_over = if weights.last_items(3) is [a, b, last] { last - a - b } else { 0 }
     if patterns - passed_over > max_data {
       weights[weights.size - 1] -= passed_over
@@ -158,9 +166,17 @@ fn finder_for(byte: Size, weights: [u64], max_data: u64) -> ByteFinder {
 
 // Taking the heaviest tie that fits, each time, never takes max_run of them in a row.
 fn ties_for(data: u64, weights: [u64]) -> Cells {
+  claim are_ties(result, data, weights, 0, weights.size)
+
   var ties = u128.zero, rest = data
-  for weight in reverse weights {
+  for tie, weight in reverse weights {
+    invariant rest == left(data, weights, tie, weights.size)
+    invariant are_ties(ties, data, weights, tie, weights.size)
+
+    proof cells.shifted_cells(ties)
+    proof cells.outside_is_blank(ties)
     ties = ties.shl(1)
+    proof start_mark_cells(ties)
     if rest >= weight {
       rest -= weight
       ties.low |= 1

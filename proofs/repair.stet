@@ -48,14 +48,8 @@ proof fn width_of_word(view: Cells, blanks: Int) {
   cells.last_set_cell(view)
   cells.outside_is_blank(view)
   cells.cells_moved_down(view, blanks)
-  start_mark_cells(moved)
+  run_code.start_mark_cells(moved)
   cells.last_set_cell(run_code.with_start_mark(moved))
-}
-
-proof fn start_mark_cells(row: Cells) {
-  claim every i in 0..128 {
-    is_set(run_code.with_start_mark(row), i) == (i == 0 or is_set(row, i))
-  } by bits
 }
 
 proof fn view_cells(pass: Pass, offset: Int) {
@@ -201,7 +195,7 @@ proof fn word_is_shown(pass: Pass, row: Cells, offset: Int) {
   cells.last_set_cell(row)
   cells.cells_moved_down(row, 1 - offset)
   spec moved = row.shr(1 - offset)
-  start_mark_cells(moved)
+  run_code.start_mark_cells(moved)
   cells.same_cells(run_code.with_start_mark(moved), pass.word)
 }
 
