@@ -13,7 +13,7 @@
 // looks after the blanks between them. Their last ties are 110, which come just before the first
 // pattern whose last tie is 1. So passing over them only makes the last tie lighter.
 
-part proofs/weights
+part proofs/weights, proofs/tables
 
 import u128
 import ./cells { Cells, Place, is_set }
@@ -40,7 +40,14 @@ pub type RunCode {
   byte_weights: Box<[[u64; 256]; max_tie_bytes]>,
   // One for each byte of the ties that's in use.
   finders: List<ByteFinder>,
+  // What each tie weighs. The tables are all that the code keeps of this.
+  weights: ProofOnly<List<u64>>,
 }
+  claim is_code(@weights, @max_data, @max_run) and @word_size == @weights.size + 2
+  claim @all_cells == cells.ones(@word_size)
+  claim are_byte_weights(@byte_weights, @weights, @weights.size)
+  claim @finders.size == @weights.size.ceil_div(8)
+  claim every byte, finder in @finders { finder.is_right(@weights, byte, @max_data) }
 
 const max_tie_bytes = 12
 
@@ -56,6 +63,7 @@ pub fn RunCode.new(data_bits: DataBits, max_run: RunLimit) -> RunCode {
   max_data = u64.max_value() >> (64 - data_bits)
   weights = tie_weights(max_data, max_run)
   word_size = weights.size + 2
+  limit: ProofOnly<Int> = proof_only(max_run)
   RunCode {
     word_size,
     max_run,
@@ -64,18 +72,31 @@ pub fn RunCode.new(data_bits: DataBits, max_run: RunLimit) -> RunCode {
     ending: cells.ones(word_size - 1).bit_xor(cells.ones(max(word_size - 4, 0))),
     last_ties: ties_for(max_data, weights),
     byte_weights: weigh_bytes(weights),
-    finders: List.filled_by(weights.size.ceil_div(8), byte => finder_for(byte, weights, max_data)),
+    finders: List.filled_by(
+      weights.size.ceil_div(8),
+      byte => finder_for(byte, weights, max_data, limit),
+    ),
+    weights: proof_only(weights),
   }
 }
 
 pub fn RunCode.encode(self, data: u64) -> Cells {
   require data <= @max_data
+  claim never panics
+  claim any ties: Cells {
+    are_ties(ties, data, @weights, 0, @weights.size) and result == word_with(ties, @all_cells)
+  }
 
   var ties = u128.zero, rest = data
   for byte, finder in reverse @finders {
+    invariant rest == left(data, @weights, 8 * byte, @weights.size)
+    invariant are_ties(ties, data, @weights, 8 * byte, @weights.size)
+
+    prove finder.serves(rest, @weights, byte)
     weights = @byte_weights[byte]
     bucket = finder.buckets[Int(rest >> finder.bucket_bits)]
     found = if rest >= weights[bucket.greatest] { bucket.greatest } else { bucket.least }
+    proof byte_is_added(ties, found, data, @weights, byte)
     rest -= weights[found]
     ties = ties.shl(8)
     ties.low |= found
@@ -104,7 +125,7 @@ pub inline fn RunCode.decode(self, word: Cells) -> u64? {
 
 // Returns the weight of each tie, for the fewest ties that can count up to max_data.
 fn tie_weights(max_data: u64, max_run: RunLimit) -> List<u64> {
-  claim are_weights(result, max_run) and max_data < capacity(result, result.size, max_run)
+  claim is_code(result, max_data, max_run)
 
   var weights = List<i128>()
   loop {
@@ -128,17 +149,30 @@ fn tie_weights(max_data: u64, max_run: RunLimit) -> List<u64> {
 
 // An entry can wrap, but only for a byte that no encoded word has.
 fn weigh_bytes(weights: [u64]) -> Box<[[u64; 256]; max_tie_bytes]> {
+  claim are_byte_weights(result, weights, weights.size)
+
   var tables = Box.of([[u64(0); 256]; max_tie_bytes])
+  proof zero_weighs_nothing(weights)
   for tie, weight in weights {
+    invariant are_byte_weights(tables, weights, tie)
+
     edit table = tables[tie / 8]
     bit = 1 << (tie % 8)
-    for lower in 0..bit { table[bit + lower] = weight +% table[lower] }
+    for lower in 0..bit {
+      invariant every value in 0..bit + lower { weighs(table[value], weights, tie / 8, value) }
+
+      proof top_bit_adds_its_weight(weights, 8 * (tie / 8), tie % 8, lower)
+      table[bit + lower] = weight +% table[lower]
+    }
   }
 
   tables
 }
 
-fn finder_for(byte: Size, weights: [u64], max_data: u64) -> ByteFinder {
+fn finder_for(byte: Size, weights: [u64], max_data: u64, max_run: ProofOnly<Int>) -> ByteFinder {
+  proved require is_code(weights, max_data, max_run) and 8 * byte < weights.size
+  claim result.is_right(weights, byte, max_data)
+
   start = 8 * byte
   own_weights = weights[start..].first_items(8)
   max_rest = match weights[start + own_weights.size..] {
@@ -147,18 +181,36 @@ fn finder_for(byte: Size, weights: [u64], max_data: u64) -> ByteFinder {
     [next, ..] => next - 1
   }
 
+  spec end = byte_end(byte, weights)
+  prove own_weights == weights[start..end] and max_rest == most_left(weights, end, max_data)
+  proof most_left_is_enough(weights, end, max_data, max_run)
+
   // Any byte can be followed by a zero and then any pattern, so it stands for at least as many
   // numbers as the tie below it weighs. No tie weighs more than twice the one below, so max_rest is
   // less than 512 times that, and 1024 buckets are enough.
   bucket_bits = if byte == 0 { 0 } else { weights[start - 1].bit_width() - 1 }
   var finder = ByteFinder { bucket_bits, buckets: [Bucket {}; 1024] }
+  prove 1 << bucket_bits <= if byte == 0 { 1 } else { weights[start - 1] }
   for index in 0..=max_rest >> bucket_bits {
+    invariant finder.bucket_bits == bucket_bits
+    invariant every rest in 0..=max_rest {
+      if rest >> bucket_bits < index { finder.serves(rest, weights, byte) }
+    }
+
     least = index << bucket_bits
     greatest = min(least | ((u64(1) << bucket_bits) - 1), max_rest)
-    finder.buckets[Int(index)] = Bucket {
-      least: u8(ties_for(least, own_weights).low),
-      greatest: u8(ties_for(greatest, own_weights).low),
+    (least_ties, greatest_ties) = (ties_for(least, own_weights), ties_for(greatest, own_weights))
+    bucket = Bucket { least: u8(least_ties.low), greatest: u8(greatest_ties.low) }
+    proof own_ties_are_a_byte(least_ties, least, weights, byte)
+    proof own_ties_are_a_byte(greatest_ties, greatest, weights, byte)
+    prove every rest in 0..=max_rest {
+      if rest >> bucket_bits == index { bucket.serves(rest, weights, byte) }
+    } by {
+      bucket_ends(index, bucket_bits, rest)
+      bucket_serves(bucket, least, rest, greatest, weights, byte, max_run)
     }
+
+    finder.buckets[Int(index)] = bucket
   }
 
   finder

@@ -16,6 +16,14 @@ spec fn pattern_count(count: Int, allowed: Int, max_run: Int) -> Int {
   pattern_count(count - 1, max_run, max_run) + pattern_count(count - 1, allowed - 1, max_run)
 }
 
+proof fn more_allowed(count: Int, fewer: Int, more: Int, max_run: Int) {
+  require fewer <= more
+  decreases max(count, 0)
+  claim pattern_count(count, fewer, max_run) <= pattern_count(count, more, max_run)
+
+  if count > 0 { more_allowed(count - 1, fewer - 1, more - 1, max_run) }
+}
+
 // The count as tie_weights adds it up.
 proof fn count_is_a_sum(counts: [i128], allowed: Int, max_run: Int) {
   require allowed >= 0
@@ -52,6 +60,11 @@ spec fn capacity(weights: [u64], count: Int, max_run: Int) -> Int {
   weight_at(weights, count - 1) + pattern_count(count - 1, max_run - 1, max_run)
 }
 
+// The weights are those of a code that has a pattern for each number up to `max_data`.
+spec fn is_code(weights: [u64], max_data: u64, max_run: Int) -> Bool {
+  are_weights(weights, max_run) and max_data < capacity(weights, weights.size, max_run)
+}
+
 // What's left of a number once each tie that fits has been taken, from `to - 1` down to `from`.
 spec fn left(number: Int, weights: [u64], from: Int, to: Int) -> Int {
   decreases max(to - from, 0)
@@ -65,6 +78,51 @@ spec fn left(number: Int, weights: [u64], from: Int, to: Int) -> Int {
 // Whether this is one of the ties that are taken.
 spec fn takes(number: Int, weights: [u64], tie: Int, to: Int) -> Bool {
   tie < to and left(number, weights, tie + 1, to) >= weight_at(weights, tie)
+}
+
+// The ties below this one have to have fewer than this many ones at their top.
+spec fn allowed_below(number: Int, weights: [u64], tie: Int, to: Int, max_run: Int) -> Int {
+  decreases max(to - tie, 0)
+
+  if tie >= to { return max_run }
+  if not takes(number, weights, tie, to) { return allowed_below_zero(tie, weights.size, max_run) }
+  allowed_below(number, weights, tie + 1, to, max_run) - 1
+}
+
+// How many numbers take the same ties as this one, from `tie` up.
+spec fn room_below(number: Int, weights: [u64], tie: Int, to: Int, max_run: Int) -> Int {
+  pattern_count(tie, allowed_below(number, weights, tie, to, max_run), max_run)
+}
+
+// The ties below can always stand for what's left, so there's never a run that leaves no pattern.
+proof fn rest_fits(number: Int, weights: [u64], tie: Int, to: Int, max_run: Int) {
+  require are_weights(weights, max_run), 0 <= tie < to <= weights.size
+  require 0 <= number < capacity(weights, to, max_run)
+  decreases to - tie
+  claim left(number, weights, tie, to) < room_below(number, weights, tie, to, max_run)
+  claim 0 < allowed_below(number, weights, tie, to, max_run) <= max_run
+
+  if tie + 1 < to { rest_fits(number, weights, tie + 1, to, max_run) }
+}
+
+// The numbers that take the same ties are next to each other.
+proof fn same_ties(number: Int, other: Int, weights: [u64], tie: Int, to: Int, max_run: Int) {
+  spec taken = number - left(number, weights, tie, to)
+
+  require are_weights(weights, max_run), 0 <= tie < to <= weights.size
+  require 0 <= number < capacity(weights, to, max_run)
+  require taken <= other < taken + room_below(number, weights, tie, to, max_run)
+  decreases to - tie
+
+  claim left(other, weights, tie, to) == other - taken
+  claim every i in tie..to {
+    takes(other, weights, i, to) == takes(number, weights, i, to)
+  }
+
+  if tie + 1 < to {
+    rest_fits(number, weights, tie + 1, to, max_run)
+    same_ties(number, other, weights, tie + 1, to, max_run)
+  }
 }
 
 // The row holds the ties that this number takes, with tie `from` in its first cell.
