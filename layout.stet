@@ -2,7 +2,7 @@
 
 import ./cells { Cells }
 import ./repair { Pass }
-import ./run_code { DataBits, RunCode, RunLimit }
+import ./run_code { DataBits, RunCode, RunLimit, has_marks, has_no_run_over }
 
 pub type Layout {
   code: RunCode,
@@ -74,6 +74,8 @@ pub fn Layout.new(data_bits: Int, max_run: Int, heads: Int, spacing: Int) -> Lay
     result.max_run() == max_run and result.heads == heads and result.spacing == spacing
   }
 
+  claim if succeeds { result.max_data() == (1 << data_bits) - 1 }
+
   bits = DataBits.of(data_bits) else fail :data_bits_out_of_range
   limit = RunLimit.of(max_run) else fail :run_limit_too_small
   if heads < 2 { fail :too_few_heads }
@@ -100,6 +102,11 @@ pub fn Layout.shifts_per_read(self) -> Int { @reading_size() + (@heads - 1) * @s
 
 // Returns the word that stores this data, in the first `word_size()` cells.
 pub fn Layout.encode(self, data: u64) -> Cells fails TooWide {
+  claim never panics
+  claim succeeds == (data <= @max_data())
+  claim if succeeds { has_no_run_over(result, @word_size(), @max_run()) }
+  claim if succeeds { has_marks(result, @word_size()) }
+
   if data > @code.max_data { fail TooWide { max_data: @code.max_data } }
   @code.encode(data)
 }

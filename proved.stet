@@ -3,6 +3,7 @@
 import ./cells { Cells, is_set }
 import ./layout { Layout, Mended }
 import ./repair { Pass }
+import ./run_code { has_change, has_no_run_over }
 
 // Any single skip or repeat is mended, in any shift, in any word that has its marks and no long
 // run. A read may begin wherever one may end, so this holds for any number of reads in a row.
@@ -54,15 +55,6 @@ pub spec fn waits(pass: Pass, place: Int) -> Bool {
   } else {
     blanks_read >= 1
   }
-}
-
-// Among any `max_run + 1` cells in a row, two neighbors differ.
-pub spec fn has_no_run_over(word: Cells, size: Int, max_run: Int) -> Bool {
-  every start in 0..size - max_run { has_change(word, start, start + max_run) }
-}
-
-spec fn has_change(word: Cells, from: Int, to: Int) -> Bool {
-  any i in from..to { is_set(word, i) != is_set(word, i + 1) }
 }
 
 // Between the places where the first head and the last slip, either a run ends or the word does.

@@ -139,13 +139,7 @@ inline fn Pass.view(self, offset: Int) -> Cells {
   if @has_next and offset == 2 { own.bit_or(Cells { low: 1 }.shl(@size - 1)) } else { own }
 }
 
-// Whether the word begins and ends with 1, and doesn't end in 0001.
-pub spec fn Pass.has_marks(self) -> Bool {
-  end = @size - 4
-  is_set(@word, 0)
-    and @word.bit_width() == end + 1
-    and (is_set(@word, end - 1) or is_set(@word, end - 2) or is_set(@word, end - 3))
-}
+pub spec fn Pass.has_marks(self) -> Bool { run_code.has_marks(@word, @size - 3) }
 
 // Whether a cell is 1, counting from the blank before the word. The others that a head can reach,
 // from 2 before the slot to 2 after it, are blank but for the next word's start mark.

@@ -13,7 +13,7 @@
 // looks after the blanks between them. Their last ties are 110, which come just before the first
 // pattern whose last tie is 1. So passing over them only makes the last tie lighter.
 
-part proofs/weights, proofs/tables
+part proofs/weights, proofs/tables, proofs/words
 
 import u128
 import ./cells { Cells, Place, is_set }
@@ -83,9 +83,8 @@ pub fn RunCode.new(data_bits: DataBits, max_run: RunLimit) -> RunCode {
 pub fn RunCode.encode(self, data: u64) -> Cells {
   require data <= @max_data
   claim never panics
-  claim any ties: Cells {
-    are_ties(ties, data, @weights, 0, @weights.size) and result == word_with(ties, @all_cells)
-  }
+  claim has_marks(result, @word_size) and has_no_run_over(result, @word_size, @max_run)
+  claim @stores(result, data)
 
   var ties = u128.zero, rest = data
   for byte, finder in reverse @finders {
@@ -102,6 +101,8 @@ pub fn RunCode.encode(self, data: u64) -> Cells {
     ties.low |= found
   }
 
+  proof word_has_its_ties(ties, @all_cells)
+  proof stored_word_is_well_formed(self, word_with(ties, @all_cells), data)
   word_with(ties, @all_cells)
 }
 
@@ -270,4 +271,21 @@ inline fn has_ones_in_a_row(row: Cells, count: Place) -> Bool {
   }
 
   starts != u128.zero
+}
+
+// Whether the word begins and ends with 1, and doesn't end in 0001.
+pub spec fn has_marks(word: Cells, size: Int) -> Bool {
+  end = size - 1
+  is_set(word, 0)
+    and word.bit_width() == size
+    and (is_set(word, end - 1) or is_set(word, end - 2) or is_set(word, end - 3))
+}
+
+// Among any `max_run + 1` cells in a row, two neighbors differ.
+pub spec fn has_no_run_over(word: Cells, size: Int, max_run: Int) -> Bool {
+  every start in 0..size - max_run { has_change(word, start, start + max_run) }
+}
+
+pub spec fn has_change(word: Cells, from: Int, to: Int) -> Bool {
+  any i in from..to { is_set(word, i) != is_set(word, i + 1) }
 }

@@ -87,3 +87,13 @@ pub proof fn three_cells(a: Cells, b: Cells, place: Int) {
       or is_set(b, place + 1)
       or is_set(b, place + 2)) by bits
 }
+
+pub proof fn ones_cells(count: Place) {
+  claim every i in 0..128 { is_set(ones(count), i) == (i < count) } by bits
+}
+
+pub proof fn combined_cells(a: Cells, b: Cells) {
+  claim every i in 0..128 { is_set(a.bit_and(b), i) == (is_set(a, i) and is_set(b, i)) } by bits
+  claim every i in 0..128 { is_set(a.bit_or(b), i) == (is_set(a, i) or is_set(b, i)) } by bits
+  claim every i in 0..128 { is_set(a.bit_xor(b), i) == (is_set(a, i) != is_set(b, i)) } by bits
+}
