@@ -107,12 +107,30 @@ pub fn Layout.encode(self, data: u64) -> Cells fails TooWide {
   claim if succeeds { has_no_run_over(result, @word_size(), @max_run()) }
   claim if succeeds { has_marks(result, @word_size()) }
 
+  // `decode` undoes it, and accepts no other word for this data.
+  claim if succeeds { @decode(result) == data }
+  claim if succeeds {
+    every word: Cells {
+      if @decode(word) == data { word == result }
+    }
+  }
+
   if data > @code.max_data { fail TooWide { max_data: @code.max_data } }
   @code.encode(data)
 }
 
 // Returns the data in an undamaged word, or none if `encode` never returns these cells.
-pub fn Layout.decode(self, word: Cells) -> u64? { @code.decode(word) }
+pub fn Layout.decode(self, word: Cells) -> u64? {
+  claim never panics
+  claim terminates
+  claim if result is some(data) {
+    data <= @max_data()
+      and has_marks(word, @word_size())
+      and has_no_run_over(word, @word_size(), @max_run())
+  }
+
+  @code.decode(word)
+}
 
 // Recovers a word's data from what the heads saw, and says how to put the track back in line. The
 // readings are in the order in which the heads meet the word, and have `reading_size()` cells each.

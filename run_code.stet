@@ -13,7 +13,7 @@
 // looks after the blanks between them. Their last ties are 110, which come just before the first
 // pattern whose last tie is 1. So passing over them only makes the last tie lighter.
 
-part proofs/weights, proofs/tables, proofs/words
+part proofs/weights, proofs/tables, proofs/words, proofs/decoding
 
 import u128
 import ./cells { Cells, Place, is_set }
@@ -45,6 +45,8 @@ pub type RunCode {
 }
   claim is_code(@weights, @max_data, @max_run) and @word_size == @weights.size + 2
   claim @all_cells == cells.ones(@word_size)
+  claim @ending == cells.ones(@word_size - 1).bit_xor(cells.ones(max(@word_size - 4, 0)))
+  claim are_ties(@last_ties, @max_data, @weights, 0, @weights.size)
   claim are_byte_weights(@byte_weights, @weights, @weights.size)
   claim @finders.size == @weights.size.ceil_div(8)
   claim every byte, finder in @finders { finder.is_right(@weights, byte, @max_data) }
@@ -83,8 +85,9 @@ pub fn RunCode.new(data_bits: DataBits, max_run: RunLimit) -> RunCode {
 pub fn RunCode.encode(self, data: u64) -> Cells {
   require data <= @max_data
   claim never panics
+  claim terminates
   claim has_marks(result, @word_size) and has_no_run_over(result, @word_size, @max_run)
-  claim @stores(result, data)
+  claim every word: Cells { @stores(word, data) == (word == result) }
 
   var ties = u128.zero, rest = data
   for byte, finder in reverse @finders {
@@ -103,12 +106,32 @@ pub fn RunCode.encode(self, data: u64) -> Cells {
 
   proof word_has_its_ties(ties, @all_cells)
   proof stored_word_is_well_formed(self, word_with(ties, @all_cells), data)
+  proof one_word_stores(self, word_with(ties, @all_cells), data)
   word_with(ties, @all_cells)
 }
 
 // Returns none for cells that `encode` never returns.
 pub inline fn RunCode.decode(self, word: Cells) -> u64? {
+  claim if result is some(data) { @stores(word, data) }
+  claim if result is not none {
+    has_marks(word, @word_size) and has_no_run_over(word, @word_size, @max_run)
+  }
+
+  claim every data: u64 {
+    if @stores(word, data) { result == data }
+  }
+
   ties = ties_of(word, @all_cells)
+  proof {
+    stored_word_is_accepted(self, word)
+    prove (word.low & 1 == 1) == is_set(word, 0) by bits
+    if is_set(word, 0) and not @last_ties.less(ties) {
+      no_ties_beyond_the_last(self, ties)
+      ending_is_tested(self, word)
+      runs_are_tested(ties, @word_size, @max_run)
+    }
+  }
+
   if word.low & 1 == 0 or word.bit_and(@ending) == u128.zero or @last_ties.less(ties) {
     return none
   }
@@ -116,11 +139,16 @@ pub inline fn RunCode.decode(self, word: Cells) -> u64? {
   if has_ones_in_a_row(with_start_mark(ties.shl(1)), min(@max_run, @word_size)) { return none }
 
   // The sum is at most max_data, so it never wraps.
+  proof accepted_word_is_stored(self, word)
   var data = u64(0)
   for byte in 0..max_tie_bytes {
+    invariant data == weight_of(ties, @weights, 0, 8 * byte) % (1 << 64)
+
+    proof byte_is_weighed(ties, @weights, byte)
     data = data +% @byte_weights[byte][u8.wrap(ties.shr(8 * byte).low)]
   }
 
+  proof stored_word_is_well_formed(self, word, data)
   data
 }
 
@@ -262,14 +290,22 @@ inline fn parities(bits: u64) -> u64 {
 }
 
 inline fn has_ones_in_a_row(row: Cells, count: Place) -> Bool {
+  claim if count > 0 {
+    result == any i in 0..128 { ones_from(row, i) >= count }
+  }
+
   // `starts` marks each place where `length` ones begin. Every pass but the last doubles that.
   var starts = row, length = 1
   while length < count {
+    invariant 1 <= length <= max(count, 1) and marks_runs(starts, row, length)
+
     step = min(length, count - length)
+    proof runs_are_joined(starts, row, length, step)
     starts = starts.bit_and(starts.shr(step))
     length += step
   }
 
+  proof cells.last_set_cell(starts)
   starts != u128.zero
 }
 

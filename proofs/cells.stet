@@ -54,14 +54,35 @@ pub proof fn same_cells(a: Cells, b: Cells) {
   claim a == b
 }
 
-pub proof fn cells_moved_up(row: Cells, count: Int) {
-  require 0 <= count <= 4
-  claim every i in 0..128 { is_set(row.shl(count), i) == is_set(row, i - count) } by bits
+pub proof fn cells_moved_up(row: Cells, count: Place) {
+  decreases count
+  claim every i in 0..128 { is_set(row.shl(count), i) == is_set(row, i - count) }
+
+  outside_is_blank(row)
+  if count > 0 {
+    cells_moved_up(row, count - 1)
+    one_cell_more(row, count - 1)
+    shifted_cells(row.shl(count - 1))
+    outside_is_blank(row.shl(count - 1))
+  }
 }
 
-pub proof fn cells_moved_down(row: Cells, count: Int) {
-  require 0 <= count <= 4
-  claim every i in 0..128 { is_set(row.shr(count), i) == is_set(row, i + count) } by bits
+pub proof fn cells_moved_down(row: Cells, count: Place) {
+  decreases count
+  claim every i in 0..128 { is_set(row.shr(count), i) == is_set(row, i + count) }
+
+  outside_is_blank(row)
+  if count > 0 {
+    cells_moved_down(row, count - 1)
+    one_cell_more(row, count - 1)
+    shifted_cells(row.shr(count - 1))
+    outside_is_blank(row.shr(count - 1))
+  }
+}
+
+proof fn one_cell_more(row: Cells, count: Place) {
+  claim row.shl(count + 1) == row.shl(count).shl(1) by bits
+  claim row.shr(count + 1) == row.shr(count).shr(1) by bits
 }
 
 pub proof fn with_cell_set(row: Cells, place: Int) {
@@ -96,4 +117,20 @@ pub proof fn combined_cells(a: Cells, b: Cells) {
   claim every i in 0..128 { is_set(a.bit_and(b), i) == (is_set(a, i) and is_set(b, i)) } by bits
   claim every i in 0..128 { is_set(a.bit_or(b), i) == (is_set(a, i) or is_set(b, i)) } by bits
   claim every i in 0..128 { is_set(a.bit_xor(b), i) == (is_set(a, i) != is_set(b, i)) } by bits
+}
+
+pub proof fn greater_has_last_difference(lower: Cells, upper: Cells, place: Int) {
+  require lower.less(upper), 0 <= place < 128, lower.bit_xor(upper).bit_width() == place + 1
+  claim is_set(upper, place)
+
+  if lower.high == upper.high {
+    greater_half(lower.low, upper.low, place)
+  } else {
+    greater_half(lower.high, upper.high, place - 64)
+  }
+}
+
+proof fn greater_half(lower: u64, upper: u64, place: Int) {
+  require lower < upper, 0 <= place < 64, (lower ^ upper).bit_width() == place + 1
+  claim (upper >> place) & 1 == 1 by bits
 }

@@ -31,11 +31,15 @@ proof fn word_has_its_ties(ties: Cells, all_cells: Cells) {
   claim is_set(word_with(ties, all_cells), 0) by bits
 }
 
+spec fn has_no_ties_from(ties: Cells, count: Int) -> Bool {
+  every i in count..128 { not is_set(ties, i) }
+}
+
 // There are no ties beyond a word's own just if its end mark is its last 1.
 proof fn end_mark_is_last(word: Cells, size: WordSize) {
   spec ties = ties_of(word, cells.ones(size))
 
-  claim (word.bit_width() == size) == every i in size - 2..128 { not is_set(ties, i) }
+  claim (word.bit_width() == size) == has_no_ties_from(ties, size - 2)
 
   tie_cells(word, size)
   cells.last_set_cell(word)
@@ -60,6 +64,25 @@ spec fn has_short_runs(ties: Cells, max_run: Int) -> Bool {
 // The last ties are 110, as they are in a word that ends in 0001.
 spec fn is_passed_over(ties: Cells, count: Int) -> Bool {
   is_set(ties, count - 3) and is_set(ties, count - 2) and not is_set(ties, count - 1)
+}
+
+proof fn ending_ties(word: Cells, size: WordSize) {
+  spec ties = ties_of(word, cells.ones(size))
+
+  require is_set(word, 0), has_no_ties_from(ties, size - 2)
+
+  claim has_marks(word, size) == not is_passed_over(ties, size - 2)
+  claim word.bit_width() == size
+
+  tie_cells(word, size)
+  end_mark_is_last(word, size)
+  cells.last_set_cell(word)
+  cells.outside_is_blank(ties)
+  prove is_set(ties, size - 3) == is_set(word, size - 2)
+  if size >= 5 {
+    prove is_set(ties, size - 4) == (is_set(word, size - 3) == is_set(word, size - 2))
+    prove is_set(ties, size - 5) == (is_set(word, size - 4) == is_set(word, size - 3))
+  }
 }
 
 proof fn run_is_counted(ties: Cells, data: u64, weights: [u64], tie: Int, max_run: Int) {
@@ -103,14 +126,7 @@ proof fn stored_word_is_well_formed(code: RunCode, word: Cells, data: u64) {
   tie_cells(word, size)
   end_mark_is_last(word, size)
   cells.last_set_cell(word)
-  prove has_marks(word, size) by {
-    prove is_set(ties, size - 3) == is_set(word, size - 2)
-    if size >= 5 {
-      prove is_set(ties, size - 4) == (is_set(word, size - 3) == is_set(word, size - 2))
-      prove is_set(ties, size - 5) == (is_set(word, size - 4) == is_set(word, size - 3))
-    }
-  }
-
+  ending_ties(word, size)
   prove every start in 0..size - max_run { has_change(word, start, start + max_run) } by {
     spec tie = max(start - 1, 0)
     spec last = tie + 1 + ones_from(ties, tie)
