@@ -1,6 +1,8 @@
 // How words are encoded on a track, and where its heads stand.
 
-import ./cells { Cells }
+part proofs/layout
+
+import ./cells { Cells, is_set }
 import ./repair { Pass }
 import ./run_code { DataBits, RunCode, RunLimit, has_marks, has_no_run_over }
 
@@ -139,8 +141,9 @@ pub fn Layout.decode(self, word: Cells) -> u64? {
 pub fn Layout.mend(self, readings: [Cells]) -> Mended fails ReadError {
   claim never panics
   claim never allocates
+  claim terminates
 
-  claim if succeeds { -2 <= result.correction <= 2 }
+  claim if succeeds { readings.size == @heads and -2 <= result.correction <= 2 }
 
   // It never guesses: the answer accounts for every cell that every head read.
   claim if succeeds {

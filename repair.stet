@@ -158,3 +158,11 @@ pub spec fn Pass.is_reading(self, reading: Cells, place: Int) -> Bool {
 pub spec fn Pass.gives(self, readings: [Cells], spacing: Int, shift: Int) -> Bool {
   every head, reading in readings { @is_reading(reading, shift - head * spacing) }
 }
+
+// Whether a slip's correction waits for the next read, if it comes after the last head has taken
+// `place` samples. It does once that head has read the end mark, unless it brings the mark back or
+// takes the head on to the next word's start mark.
+pub spec fn Pass.waits(self, place: Int) -> Bool {
+  blanks_read = place + @start - (@size - 2)
+  if @slip == 1 { blanks_read >= 0 and not (@start == 1 and @has_next) } else { blanks_read >= 1 }
+}

@@ -1,4 +1,4 @@
-// Why each step of the repair is right. proved.stet puts the steps together.
+// Why each step of the repair is right. proofs/layout.stet puts the steps together.
 
 part of repair
 
