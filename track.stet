@@ -5,8 +5,10 @@
 // long as the slot should be under it. So shift t of a read should bring cell t - h * spacing to
 // head h.
 
+part proofs/track
+
 import u128
-import ./cells { Cells }
+import ./cells { Cells, is_set }
 import ./layout { Layout, Mended, ReadError, TooWide }
 
 // A shift that goes wrong. It has that shift's number, from 0 to below `shifts_per_read()`.
@@ -24,10 +26,34 @@ pub type Track {
   // the repair never looks at it.
   pub readonly offset: Int = 0,
 }
+  // Each slot has a blank, and then an encoded word.
+  claim every slot in @slots {
+    not is_set(slot, 0) and @layout.decode(slot.shr(1)) is not none
+  }
+
+// The data that a word of the track holds.
+pub spec fn Track.stored(self, index: Int) -> u64? { @layout.decode(@word(index)) }
+
+// A word's cells. The track is blank before its first word and after its last.
+pub spec fn Track.word(self, index: Int) -> Cells {
+  if 0 <= index < @slots.size { @slots[index].shr(1) } else { u128.zero }
+}
+
+// The track is this many cells ahead of where it was, and nothing else about it has changed.
+pub spec fn Track.is_moved(self, before: Track, distance: Int) -> Bool {
+  @offset == before.offset + distance
+    and @slots == before.slots
+    and identical(@layout, before.layout)
+}
 
 // Makes a track of `size` words, which all hold 0.
 pub fn Track.new(take layout: Layout, size: Size) -> Track {
+  claim never panics
+  claim identical(result.layout, layout) and result.size() == size and result.offset == 0
+  claim every index in 0..size { result.stored(index) == 0 }
+
   zero = layout.encode(0) catch _ { panic("every layout can hold 0") }
+  proof word_fits_its_slot(zero)
   Track { layout, slots: List.filled(size, zero.shl(1)) }
 }
 
@@ -37,11 +63,26 @@ pub fn Track.size(self) -> Size { @slots.size }
 pub fn Track.write(edit self, index: Int, data: u64) fails TooWide {
   require 0 <= index < @size()
 
-  @slots[index] = @layout.encode(data).shl(1)
+  claim 0 <= index < @size()  // No other call returns or fails.
+  claim never panics
+  claim succeeds == (data <= @layout.max_data())
+  claim if succeeds { @stored(index) == data } else { identical(self, old self) }
+
+  // It touches no other word, and leaves a slip that's waiting for the next read to correct.
+  claim every other: Int { other == index or @word(other) == (old self).word(other) }
+  claim @offset == old @offset and @size() == (old self).size() and identical(@layout, old @layout)
+
+  word = @layout.encode(data)
+  proof word_fits_its_slot(word)
+  @slots[index] = word.shl(1)
 }
 
 // Moves the track forward by exactly this many cells, or back if it's negative.
-pub fn Track.shift(edit self, distance: Int) { @offset += distance }
+pub fn Track.shift(edit self, distance: Int) {
+  claim @is_moved(old self, distance)
+
+  @offset += distance
+}
 
 // Reads a word, mends it and applies the corrective shift. If it fails, the track stays where the
 // slips left it.
