@@ -46,6 +46,30 @@ pub spec fn Track.is_moved(self, before: Track, distance: Int) -> Bool {
     and identical(@layout, before.layout)
 }
 
+// Whether a cell of the track is 1, counting from the blank before this word.
+pub spec fn Track.cell(self, index: Int, place: Int) -> Bool {
+  size = @layout.word_size() + 3
+  is_set(@word(index + place.floor_div(size)), place.floor_mod(size) - 1)
+}
+
+// How far the slips have put the track ahead, by the end of this shift.
+pub spec fn drift(slips: [Slip], shift: Int) -> Int { slips.sum(slip => slip.drift(shift)) }
+
+pub spec fn Slip.drift(self, shift: Int) -> Int {
+  match self {
+    :skip(number) => if number <= shift { 1 } else { 0 }
+    :repeat(number) => if number <= shift { -1 } else { 0 }
+  }
+}
+
+// Whether this is what a head reads of a word, if it takes its first sample after shift `delay`.
+pub spec fn Track.is_reading(self, reading: Cells, index: Int, slips: [Slip], delay: Int) -> Bool {
+  every i in 0..128 {
+    is_set(reading, i)
+      == (i < @layout.word_size() + 3 and @cell(index, i + @offset + drift(slips, delay + i)))
+  }
+}
+
 // Makes a track of `size` words, which all hold 0.
 pub fn Track.new(take layout: Layout, size: Size) -> Track {
   claim never panics
@@ -99,22 +123,53 @@ pub fn Track.sense(edit self, index: Int, slips: [Slip] = []) -> List<Cells> {
   require 0 <= index < @size()
   require slips.all(slip => slip.shift_number() < @layout.shifts_per_read())
 
+  spec before = old self
+
+  // No other call returns.
+  claim 0 <= index < @size()
+    and every slip in slips { slip.shift_number() < @layout.shifts_per_read() }
+
+  claim @is_moved(before, drift(slips, Int.max_value()))
+  claim result.size == @layout.heads
+  claim every head, reading in result {
+    before.is_reading(reading, index, slips, head * @layout.spacing)
+  }
+
   var readings = List.filled(@layout.heads, @view(index))
-  for slip in slips.sorted_by(slip => slip.shift_number()) {
+  in_order = slips.sorted_by(slip => slip.shift_number())
+  for done, slip in in_order {
+    invariant @is_moved(before, drift(in_order[..done], Int.max_value()))
+    invariant readings.size == @layout.heads
+    invariant every head, reading in readings {
+      before.is_reading(reading, index, in_order[..done], head * @layout.spacing)
+    }
+
     @offset += slip.distance()
     slipped = @view(index)
+    spec earlier = readings
     for head, edit reading in readings {
+      invariant readings.size == earlier.size
+        and every i in head..readings.size { readings[i] == earlier[i] }
+      invariant every i in 0..head {
+        before.is_reading(readings[i], index, in_order[..done + 1], i * @layout.spacing)
+      }
+
       // A slip may come before this head's first sample, or after its last.
       taken = (slip.shift_number() - head * @layout.spacing).clamp(0, @layout.reading_size())
+      proof slip_is_spliced(before, index, in_order, done, reading, slipped, head * @layout.spacing)
       reading = cells.splice(reading, slipped, taken)
     }
   }
 
+  proof order_is_ignored(slips, in_order)
   readings
 }
 
 // Returns what a head would read for this word if the track didn't slip any further.
 fn Track.view(self, index: Int) -> Cells {
+  claim @is_view(result, index, @offset)
+
+  proof slots_are_joined(self, index)
   if @offset == 0 { return @slots[index] }
   size = @layout.reading_size()
   start = index + @offset.floor_div(size)

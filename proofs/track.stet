@@ -6,3 +6,115 @@ proof fn word_fits_its_slot(word: Cells) {
   require word.bit_width() < 128
   claim word.shl(1).shr(1) == word and not is_set(word.shl(1), 0) by bits
 }
+
+// What a head reads on a track that stays this far ahead.
+spec fn Track.is_view(self, row: Cells, index: Int, offset: Int) -> Bool {
+  every i in 0..128 {
+    is_set(row, i) == (i < @layout.word_size() + 3 and @cell(index, i + offset))
+  }
+}
+
+spec fn Track.slot_cells(self, index: Int) -> Cells {
+  if 0 <= index < @slots.size { @slots[index] } else { u128.zero }
+}
+
+proof fn slot_holds_its_word(track: Track, index: Int) {
+  spec slot = track.slot_cells(index)
+
+  claim every i: Int {
+    is_set(slot, i) == (i < track.layout.word_size() + 1 and is_set(track.word(index), i - 1))
+  }
+
+  claim every i: Int {
+    if i >= track.layout.word_size() { not is_set(track.word(index), i) }
+  }
+
+  cells.shifted_cells(slot)
+  cells.outside_is_blank(slot)
+  cells.outside_is_blank(track.word(index))
+  cells.last_set_cell(track.word(index))
+}
+
+proof fn cell_is_in_a_slot(track: Track, index: Int, slots: Int, i: Int) {
+  spec size = track.layout.word_size() + 3
+
+  require 0 <= i < size
+
+  claim track.cell(index, slots * size + i) == is_set(track.slot_cells(index + slots), i)
+
+  prove (slots * size + i).floor_div(size) == slots and (slots * size + i).floor_mod(size) == i
+  slot_holds_its_word(track, index + slots)
+}
+
+proof fn slots_are_joined(track: Track, index: Int) {
+  spec size = track.layout.word_size() + 3
+  spec slots = track.offset.floor_div(size)
+  spec missed = track.offset.floor_mod(size)
+  spec own = track.slot_cells(index + slots)
+  spec next = track.slot_cells(index + slots + 1)
+  spec joined = own.shr(missed).bit_or(next.shl(size - missed))
+
+  claim track.is_view(cells.first(joined, size), index, track.offset)
+  claim if track.offset == 0 { track.is_view(own, index, 0) }
+
+  slot_holds_its_word(track, index + slots)
+  cells.outside_is_blank(next)
+  cells.cells_moved_down(own, missed)
+  cells.cells_moved_up(next, size - missed)
+  cells.combined_cells(own.shr(missed), next.shl(size - missed))
+  cells.first_cells(joined, size)
+  prove every i in 0..size {
+    track.cell(index, i + track.offset)
+      == if i + missed < size { is_set(own, i + missed) } else { is_set(next, i + missed - size) }
+  } by {
+    if i + missed < size {
+      cell_is_in_a_slot(track, index, slots, i + missed)
+    } else {
+      cell_is_in_a_slot(track, index, slots + 1, i + missed - size)
+    }
+  }
+}
+
+proof fn all_have_slipped(slips: [Slip], shift: Int) {
+  require every slip in slips { slip.shift_number() <= shift }
+  claim drift(slips, shift) == drift(slips, Int.max_value())
+
+  sum_same(slips, slip => slip.drift(shift), slip => slip.drift(Int.max_value()))
+}
+
+// The slips before this one came no later, so a head's samples from here on are out by them all.
+proof fn slip_is_spliced(
+  track: Track,
+  index: Int,
+  slips: [Slip],
+  done: Int,
+  reading: Cells,
+  slipped: Cells,
+  delay: Int,
+) {
+  spec size = track.layout.word_size() + 3
+  spec so_far = slips[..done + 1]
+  spec taken = max(0, min(slips[done].shift_number() - delay, size))
+
+  require 0 <= done < slips.size
+  require every i in 0..done { slips[i].shift_number() <= slips[done].shift_number() }
+  require track.is_reading(reading, index, slips[..done], delay)
+  require track.is_view(slipped, index, track.offset + drift(so_far, Int.max_value()))
+
+  claim track.is_reading(cells.splice(reading, slipped, taken), index, so_far, delay)
+
+  cells.spliced_cells(reading, slipped, taken)
+  prove every i in 0..size {
+    drift(so_far, delay + i)
+      == if i < taken { drift(slips[..done], delay + i) } else { drift(so_far, Int.max_value()) }
+  } by {
+    if i >= taken { all_have_slipped(so_far, delay + i) }
+  }
+}
+
+proof fn order_is_ignored(a: [Slip], b: [Slip]) {
+  require is_permutation(a, b)
+  claim every shift: Int { drift(a, shift) == drift(b, shift) } by {
+    permutation_sum(a, b, slip => slip.drift(shift))
+  }
+}
