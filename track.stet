@@ -9,7 +9,8 @@ part proofs/track
 
 import u128
 import ./cells { Cells, is_set }
-import ./layout { Layout, Mended, ReadError, TooWide }
+import ./layout { Layout, Mended, ReadError, TooWide, slip_is_mended }
+import ./repair { Pass }
 
 // A shift that goes wrong. It has that shift's number, from 0 to below `shifts_per_read()`.
 pub type Slip =
@@ -70,6 +71,25 @@ pub spec fn Track.is_reading(self, reading: Cells, index: Int, slips: [Slip], de
   }
 }
 
+pub spec fn Track.is_in_range(self, index: Int, slips: [Slip]) -> Bool {
+  0 <= index < @slots.size
+    and every slip in slips { slip.shift_number() < @layout.shifts_per_read() }
+}
+
+// Whether a read's only slip is left for the next read to correct. README.md has this as a table.
+pub spec fn Track.waits(self, index: Int, slip: Slip) -> Bool {
+  last_shifts = match (@offset, slip) {
+    (0, :skip(_)) => 2
+    (0, :repeat(_)) => 1
+    (-1, :skip(_)) => 1
+    (1, :skip(_)) => if index == @slots.size - 1 { 3 } else { 0 }
+    (1, :repeat(_)) => 2
+    else => 0
+  }
+
+  slip.shift_number() >= @layout.shifts_per_read() - last_shifts
+}
+
 // Makes a track of `size` words, which all hold 0.
 pub fn Track.new(take layout: Layout, size: Size) -> Track {
   claim never panics
@@ -111,7 +131,28 @@ pub fn Track.shift(edit self, distance: Int) {
 // Reads a word, mends it and applies the corrective shift. If it fails, the track stays where the
 // slips left it.
 pub fn Track.read(edit self, index: Int, slips: [Slip] = []) -> Mended fails ReadError {
+  spec before = old self
+
+  claim before.is_in_range(index, slips)  // No other call returns or fails.
+  claim @is_moved(
+    before,
+    drift(slips, Int.max_value()) + if succeeds { result.correction } else { 0 },
+  )
+
+  // It ends as it may begin, so this holds for any number of reads. proved.stet makes them.
+  claim if before.offset.abs() <= 1 and slips.size <= 1 {
+    succeeds and before.stored(index) == result.data and @offset.abs() <= slips.size
+  }
+
+  claim if before.offset.abs() <= 1 and slips is [slip] {
+    @offset == if before.waits(index, slip) { slip.drift(Int.max_value()) } else { 0 }
+  }
+
   readings = @sense(index, slips)
+  proof if before.offset.abs() <= 1 and slips.size <= 1 {
+    read_is_mended(before, index, slips, readings)
+  }
+
   mended = @layout.mend(readings)
   @shift(mended.correction)
   mended
@@ -125,10 +166,7 @@ pub fn Track.sense(edit self, index: Int, slips: [Slip] = []) -> List<Cells> {
 
   spec before = old self
 
-  // No other call returns.
-  claim 0 <= index < @size()
-    and every slip in slips { slip.shift_number() < @layout.shifts_per_read() }
-
+  claim before.is_in_range(index, slips)  // No other call returns.
   claim @is_moved(before, drift(slips, Int.max_value()))
   claim result.size == @layout.heads
   claim every head, reading in result {

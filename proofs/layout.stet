@@ -7,7 +7,7 @@ pub proof fn slip_is_mended(layout: Layout, pass: Pass, data: u64, readings: [Ce
   spec early = shift - (layout.heads - 1) * layout.spacing
 
   require layout.decode(pass.word) == data
-  require pass.size == layout.reading_size(), readings.size == layout.heads
+  require pass.size == layout.reading_size(), readings.size == layout.heads <= 1 << 48
   require 0 <= shift < layout.shifts_per_read(), pass.gives(readings, layout.spacing, shift)
 
   claim layout.mend(readings) returns mended

@@ -118,3 +118,53 @@ proof fn order_is_ignored(a: [Slip], b: [Slip]) {
     permutation_sum(a, b, slip => slip.drift(shift))
   }
 }
+
+// Within two cells of a slot, there's nothing but its word and the next word's start mark.
+proof fn cells_of_a_pass(track: Track, index: Int, pass: Pass) {
+  spec size = track.layout.word_size() + 3
+
+  require 0 <= index < track.slots.size, pass.word == track.word(index), pass.size == size
+  require pass.has_next == (index + 1 < track.slots.size)
+
+  claim every place in -2..size + 2 { track.cell(index, place) == pass.cell(place) } by {
+    spec slots = if place < 0 { -1 } else if place < size { 0 } else { 1 }
+    cell_is_in_a_slot(track, index, slots, place - slots * size)
+    slot_holds_its_word(track, index + slots)
+    slot_holds_its_word(track, index)
+  }
+}
+
+// With one slip or none, `sense` gives the readings that the proof of the repair is about.
+proof fn read_is_mended(track: Track, index: Int, slips: [Slip], readings: [Cells]) {
+  spec layout = track.layout
+  spec extra = drift(slips, Int.max_value())
+
+  require track.offset.abs() <= 1, slips.size <= 1, track.is_in_range(index, slips)
+  require readings.size == layout.heads <= 1 << 48
+  require every head, reading in readings {
+    track.is_reading(reading, index, slips, head * layout.spacing)
+  }
+
+  claim -1 <= extra <= 1 and every slip in slips { extra == slip.drift(Int.max_value()) }
+  claim layout.mend(readings) returns mended
+    and track.stored(index) == mended.data
+    and track.offset + extra + mended.correction
+      == if slips is [slip] and track.waits(index, slip) { extra } else { 0 }
+
+  spec shift = if slips is [slip] { slip.shift_number() } else { 0 }
+  prove every time: Int {
+    drift(slips, time) == if time < shift { 0 } else { extra }
+  }
+
+  spec pass = Pass {
+    word: track.word(index),
+    size: layout.reading_size(),
+    has_next: index + 1 < track.slots.size,
+    start: track.offset,
+    slip: extra,
+  }
+
+  cells_of_a_pass(track, index, pass)
+  prove every head, reading in readings { pass.is_reading(reading, shift - head * layout.spacing) }
+  slip_is_mended(layout, pass, track.stored(index) else 0, readings, shift)
+}
