@@ -3,6 +3,55 @@
 import ./cells { Cells }
 import ./layout { Layout, Mended, slip_is_mended }
 import ./repair { Pass }
+import ./track { Slip, Track }
+
+pub type Use = write(Int, u64) | read(Int) | read_with_slip(Int, Slip)
+
+// A new track acts like a plain list, through any series of writes and of reads that slip at most
+// once each. No read leaves it more than one cell out of line, and one with no slip leaves it in
+// line.
+pub fn acts_like_a_list(layout: Layout, size: Size, uses: [Use]) -> Bool {
+  proved require every use in uses { is_allowed(use, layout, size) }
+
+  claim succeeds and result
+  claim never panics
+  claim terminates
+
+  var track = Track.new(layout, size), stored = List.filled(size, u64(0))
+  for use in uses {
+    invariant identical(track.layout, layout) and track.size() == size == stored.size
+    invariant track.offset.abs() <= 1
+    invariant every index, data in stored { track.stored(index) == data }
+
+    match use {
+      :write(index, data) => {
+        track.write(index, data)
+        stored[index] = data
+      }
+      :read(index) => {
+        if track.read(index).data != stored[index] or track.offset != 0 { return false }
+      }
+      :read_with_slip(index, slip) => {
+        if track.read(index, [slip]).data != stored[index] or track.offset.abs() > 1 {
+          return false
+        }
+      }
+    }
+  }
+
+  true
+}
+
+// It names a word of the track, and data that fits or a shift of a read.
+pub spec fn is_allowed(use: Use, layout: Layout, size: Int) -> Bool {
+  match use {
+    :write(index, data) => 0 <= index < size and data <= layout.max_data()
+    :read(index) => 0 <= index < size
+    :read_with_slip(index, :skip(shift) | :repeat(shift)) => {
+      0 <= index < size and shift < layout.word_size() + 3 + (layout.heads - 1) * layout.spacing
+    }
+  }
+}
 
 // With a simulator of your own, any single skip or repeat is mended, in any shift, whatever data
 // was encoded.
