@@ -8,7 +8,7 @@ import ./run_code { DataBits, RunCode, RunLimit, has_marks, has_no_run_over }
 
 pub type Layout {
   code: RunCode,
-  pub readonly heads: Size,
+  pub readonly heads: Int,
   // The distance in cells from each head to the next.
   pub readonly spacing: Size,
 }

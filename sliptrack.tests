@@ -24,6 +24,14 @@ test "a layout that makes no sense is refused" {
   expect Layout.new(64, 6, each(2, Int.max_value()), Int.max_value()) fails :span_too_large
 }
 
+test "heads may span 2^56 cells and no more, however many there are" {
+  most = 1 << 56
+  expect Layout.new(64, 6, 2, most).spacing == most
+  expect Layout.new(64, 6, most + 1, 1).heads == most + 1
+  expect Layout.new(64, 6, 2, most + 1) fails :span_too_large
+  expect Layout.new(64, 6, most + 2, 1) fails :span_too_large
+}
+
 test "the sizes of words for 64 bits" {
   for (max_run, size) in [(2, 95), (3, 76), (4, 70), (5, 68), (6, 67), (64, 67), (66, 67)] {
     expect Layout.new(64, max_run, 2, max_run).word_size() == size
