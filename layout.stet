@@ -69,6 +69,8 @@ ReadError is Shown {
 // nothing would show which run that was.
 pub fn Layout.new(data_bits: Int, max_run: Int, heads: Int, spacing: Int) -> Layout
     fails SetupError {
+  claim never panics
+  claim terminates
   claim succeeds
     == (1 <= data_bits <= 64 and heads >= 2 and 2 <= max_run <= (heads - 1) * spacing <= 1 << 56)
 
@@ -77,6 +79,9 @@ pub fn Layout.new(data_bits: Int, max_run: Int, heads: Int, spacing: Int) -> Lay
   }
 
   claim if succeeds { result.max_data() == (1 << data_bits) - 1 }
+  claim if fails :spacing_too_small(least) {
+    (heads - 1) * (least - 1) < max_run <= (heads - 1) * least
+  }
 
   bits = DataBits.of(data_bits) else fail :data_bits_out_of_range
   limit = RunLimit.of(max_run) else fail :run_limit_too_small

@@ -13,7 +13,7 @@
 // looks after the blanks between them. Their last ties are 110, which come just before the first
 // pattern whose last tie is 1. So passing over them only makes the last tie lighter.
 
-part proofs/weights, proofs/tables, proofs/words, proofs/decoding
+part proofs/weights, proofs/tables, proofs/words, proofs/decoding, proofs/setup
 
 import u128
 import ./cells { Cells, Place, is_set }
@@ -62,6 +62,9 @@ type BucketBits = Int where 0 <= it < 64
 type Bucket { least: u8 = 0, greatest: u8 = 0 }
 
 pub fn RunCode.new(data_bits: DataBits, max_run: RunLimit) -> RunCode {
+  claim never panics
+  claim terminates
+
   max_data = u64.max_value() >> (64 - data_bits)
   weights = tie_weights(max_data, max_run)
   word_size = weights.size + 2
@@ -154,22 +157,47 @@ pub inline fn RunCode.decode(self, word: Cells) -> u64? {
 
 // Returns the weight of each tie, for the fewest ties that can count up to max_data.
 fn tie_weights(max_data: u64, max_run: RunLimit) -> List<u64> {
+  require max_data >= 1
+
   claim is_code(result, max_data, max_run)
+  claim result.size <= 93 and result[result.size - 1] <= max_data
+  claim never panics
+  claim terminates
 
   var weights = List<i128>()
   loop {
     invariant every tie, weight in weights { weight == pattern_count(tie, max_run, max_run) }
+    invariant every tie in 0..weights.size { last_weight(tie, max_run) <= max_data }
+    invariant every tie in 0..weights.size - 1 { weights[tie] <= max_data }
+    invariant every weight in weights { 0 <= weight <= 2 * max_data }
+    invariant weights.size <= 93
+    decreases 93 - weights.size
 
     // A pattern has fewer than max_run ones, a zero and then any shorter pattern. Or it's all ones,
     // if it's short enough for that with the start mark's.
     var patterns = i128(Int(weights.size + 1 < max_run))
-    for weight in weights.last_items(max_run) { patterns += weight }
+    for i, weight in weights.last_items(max_run) {
+      invariant 0 <= patterns <= 1 + (i << 65)
+
+      patterns += weight
+    }
+
     proof count_is_a_sum(weights, max_run, max_run)
     prove patterns == pattern_count(weights.size, max_run, max_run)
     passed_over = if weights.last_items(3) is [a, b, last] { last - a - b } else { 0 }
     if patterns - passed_over > max_data {
       weights[weights.size - 1] -= passed_over
+      prove weights[weights.size - 1] == last_weight(weights.size - 1, max_run)
+      prove every weight in weights { 0 <= weight <= max_data }
       return weights.map(weight => u64(weight))
+    }
+
+    proof {
+      tie_93_is_too_heavy(max_run)
+      if weights.size > 0 {
+        next_tie_is_light(weights.size, max_run)
+        counts_grow(weights.size - 1, max_run)
+      }
     }
 
     weights.push(patterns)
@@ -178,6 +206,7 @@ fn tie_weights(max_data: u64, max_run: RunLimit) -> List<u64> {
 
 // An entry can wrap, but only for a byte that no encoded word has.
 fn weigh_bytes(weights: [u64]) -> Box<[[u64; 256]; max_tie_bytes]> {
+  require weights.size <= 8 * max_tie_bytes
   claim are_byte_weights(result, weights, weights.size)
 
   var tables = Box.of([[u64(0); 256]; max_tie_bytes])
@@ -200,8 +229,12 @@ fn weigh_bytes(weights: [u64]) -> Box<[[u64; 256]; max_tie_bytes]> {
 
 fn finder_for(byte: Size, weights: [u64], max_data: u64, max_run: ProofOnly<Int>) -> ByteFinder {
   proved require is_code(weights, max_data, max_run) and 8 * byte < weights.size
-  claim result.is_right(weights, byte, max_data)
+  proved require weights[weights.size - 1] <= max_data
 
+  claim result.is_right(weights, byte, max_data)
+  claim never panics
+
+  proof buckets_are_enough(weights, byte, max_run)
   start = 8 * byte
   own_weights = weights[start..].first_items(8)
   max_rest = match weights[start + own_weights.size..] {
@@ -220,6 +253,7 @@ fn finder_for(byte: Size, weights: [u64], max_data: u64, max_run: ProofOnly<Int>
   bucket_bits = if byte == 0 { 0 } else { weights[start - 1].bit_width() - 1 }
   var finder = ByteFinder { bucket_bits, buckets: [Bucket {}; 1024] }
   prove 1 << bucket_bits <= if byte == 0 { 1 } else { weights[start - 1] }
+  prove max_rest >> bucket_bits < 1024
   for index in 0..=max_rest >> bucket_bits {
     invariant finder.bucket_bits == bucket_bits
     invariant every rest in 0..=max_rest {
@@ -229,9 +263,9 @@ fn finder_for(byte: Size, weights: [u64], max_data: u64, max_run: ProofOnly<Int>
     least = index << bucket_bits
     greatest = min(least | ((u64(1) << bucket_bits) - 1), max_rest)
     (least_ties, greatest_ties) = (ties_for(least, own_weights), ties_for(greatest, own_weights))
-    bucket = Bucket { least: u8(least_ties.low), greatest: u8(greatest_ties.low) }
     proof own_ties_are_a_byte(least_ties, least, weights, byte)
     proof own_ties_are_a_byte(greatest_ties, greatest, weights, byte)
+    bucket = Bucket { least: u8(least_ties.low), greatest: u8(greatest_ties.low) }
     prove every rest in 0..=max_rest {
       if rest >> bucket_bits == index { bucket.serves(rest, weights, byte) }
     } by {
