@@ -9,6 +9,10 @@ fn expect_round_trip(code: RunCode, data: u64) {
   expect model.longest_run(model.unpack(word, code.word_size)) <= code.max_run
   expect model.pack(model.unpack(word, code.word_size).last_items(4)) != model.row("0001")
   expect code.decode(word) == data
+
+  // The start mark counts as part of the next cell's run.
+  after_mark = model.unpack(word.shr(1), code.word_size - 1)
+  expect model.longest_run([after_mark[0]] + after_mark) <= code.max_run
 }
 
 test "the code, worked by hand" {
@@ -62,7 +66,7 @@ test "a long word with a flipped cell is decoded only if it's another encoded wo
 }
 
 test "no shorter word could hold the data" {
-  max_run = each(2, 3, 4, 5, 6, 7, 8, 32, 63, 64, 65)
+  max_run = each(2..=70)
   for data_bits in 1..=64 {
     size = RunCode.new(data_bits, max_run).word_size
     needed = i128(1) << data_bits

@@ -39,7 +39,7 @@ test "the sizes of words for 64 bits" {
 }
 
 test "a word and its blanks take at most three cells more than an end mark and two blanks need" {
-  max_run = each(2, 3, 4, 5, 6, 7, 8, 32, 63, 64, 65)
+  max_run = each(2..=70)
   for data_bits in 1..=64 {
     size = Layout.new(data_bits, max_run, 2, max_run).reading_size()
 
