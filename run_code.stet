@@ -97,7 +97,7 @@ pub fn RunCode.encode(self, data: u64) -> Cells {
     invariant rest == left(data, @weights, 8 * byte, @weights.size)
     invariant are_ties(ties, data, @weights, 8 * byte, @weights.size)
 
-    prove finder.serves(rest, @weights, byte)
+    proof finder_serves(finder, data, rest, @weights, byte, @max_data)
     weights = @byte_weights[byte]
     bucket = finder.buckets[Int(rest >> finder.bucket_bits)]
     found = if rest >= weights[bucket.greatest] { bucket.greatest } else { bucket.least }

@@ -27,6 +27,13 @@ pub proof fn last_set_cell(row: Cells) {
   claim row.bit_width() == 0 or is_set(row, row.bit_width() - 1) by bits
 }
 
+pub proof fn width_is(row: Cells, width: Place) {
+  require is_set(row, width - 1), every i in width..128 { not is_set(row, i) }
+  claim row.bit_width() == width
+
+  last_set_cell(row)
+}
+
 pub proof fn first_difference(a: Cells, b: Cells) {
   spec at = a.bit_xor(b).trailing_zeros()
 

@@ -149,8 +149,19 @@ proof fn end_is_shown(pass: Pass, reading: Cells, place: Int) {
 
   word_cells(pass)
   cells.last_set_cell(reading)
-  prove if is_after_word(pass, place) { is_set(reading, end - 1) }
-  prove if place <= end - 1 - pass.slip { is_set(reading, end - 1 - pass.slip) }
+
+  // Saying which cells are set and which are blank saves a long search.
+  if is_after_word(pass, place) {
+    prove is_set(reading, end - 1)
+    prove every i in end..128 { not is_set(reading, i) }
+    cells.width_is(reading, end)
+  } else if pass.slip == 1 and place == end - 1 {
+    prove every i in end - 1..128 { not is_set(reading, i) }
+  } else {
+    prove is_set(reading, end - 1 - pass.slip)
+    prove every i in end - pass.slip..128 { not is_set(reading, i) }
+    cells.width_is(reading, end - pass.slip)
+  }
 }
 
 // The row is what a head reads at this offset, but perhaps for the start mark.

@@ -112,6 +112,21 @@ spec fn ByteFinder.is_right(self, weights: [u64], byte: Int, max_data: u64) -> B
   }
 }
 
+proof fn finder_serves(
+  finder: ByteFinder,
+  data: u64,
+  rest: u64,
+  weights: [u64],
+  byte: Int,
+  max_data: u64,
+) {
+  require finder.is_right(weights, byte, max_data), data <= max_data
+  require rest == left(data, weights, 8 * byte + 8, weights.size)
+  claim finder.serves(rest, weights, byte)
+
+  prove rest == left(data, weights, byte_end(byte, weights), weights.size)
+}
+
 // The most that the ties from `end` up can leave of any data.
 spec fn most_left(weights: [u64], end: Int, max_data: u64) -> Int {
   if end >= weights.size { return max_data }
