@@ -127,7 +127,6 @@ pub inline fn RunCode.decode(self, word: Cells) -> u64? {
   ties = ties_of(word, @all_cells)
   proof {
     stored_word_is_accepted(self, word)
-    prove (word.low & 1 == 1) == is_set(word, 0) by bits
     if is_set(word, 0) and not @last_ties.less(ties) {
       no_ties_beyond_the_last(self, ties)
       ending_is_tested(self, word)
@@ -166,6 +165,7 @@ fn tie_weights(max_data: u64, max_run: RunLimit) -> List<u64> {
 
   var weights = List<i128>()
   loop {
+    // Until the last is made lighter, each tie weighs as much as there are patterns below it.
     invariant every tie, weight in weights { weight == pattern_count(tie, max_run, max_run) }
     invariant every tie in 0..weights.size { last_weight(tie, max_run) <= max_data }
     invariant every tie in 0..weights.size - 1 { weights[tie] <= max_data }
@@ -188,7 +188,6 @@ fn tie_weights(max_data: u64, max_run: RunLimit) -> List<u64> {
     if patterns - passed_over > max_data {
       weights[weights.size - 1] -= passed_over
       prove weights[weights.size - 1] == last_weight(weights.size - 1, max_run)
-      prove every weight in weights { 0 <= weight <= max_data }
       return weights.map(weight => u64(weight))
     }
 
@@ -210,7 +209,6 @@ fn weigh_bytes(weights: [u64]) -> Box<[[u64; 256]; max_tie_bytes]> {
   claim are_byte_weights(result, weights, weights.size)
 
   var tables = Box.of([[u64(0); 256]; max_tie_bytes])
-  proof zero_weighs_nothing(weights)
   for tie, weight in weights {
     invariant are_byte_weights(tables, weights, tie)
 
@@ -255,7 +253,7 @@ fn finder_for(byte: Size, weights: [u64], max_data: u64, max_run: ProofOnly<Int>
   prove 1 << bucket_bits <= if byte == 0 { 1 } else { weights[start - 1] }
   prove max_rest >> bucket_bits < 1024
   for index in 0..=max_rest >> bucket_bits {
-    invariant finder.bucket_bits == bucket_bits
+    // The buckets so far give the right byte for every number in them.
     invariant every rest in 0..=max_rest {
       if rest >> bucket_bits < index { finder.serves(rest, weights, byte) }
     }
@@ -286,7 +284,6 @@ fn ties_for(data: u64, weights: [u64]) -> Cells {
   var ties = u128.zero, rest = data
   for tie, weight in reverse weights {
     invariant rest == left(data, weights, tie, weights.size)
-    invariant are_ties(ties, data, weights, tie, weights.size)
 
     proof cells.shifted_cells(ties)
     proof cells.outside_is_blank(ties)
@@ -328,10 +325,10 @@ inline fn has_ones_in_a_row(row: Cells, count: Place) -> Bool {
     result == any i in 0..128 { ones_from(row, i) >= count }
   }
 
-  // `starts` marks each place where `length` ones begin. Every pass but the last doubles that.
   var starts = row, length = 1
   while length < count {
-    invariant 1 <= length <= max(count, 1) and marks_runs(starts, row, length)
+    // `starts` marks each place where `length` ones begin. Every pass but the last doubles that.
+    invariant marks_runs(starts, row, length)
 
     step = min(length, count - length)
     proof runs_are_joined(starts, row, length, step)

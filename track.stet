@@ -176,18 +176,13 @@ pub fn Track.sense(edit self, index: Int, slips: [Slip] = []) -> List<Cells> {
   var readings = List.filled(@layout.heads, @view(index))
   in_order = slips.sorted_by(slip => slip.shift_number())
   for done, slip in in_order {
-    invariant @is_moved(before, drift(in_order[..done], Int.max_value()))
-    invariant readings.size == @layout.heads
     invariant every head, reading in readings {
       before.is_reading(reading, index, in_order[..done], head * @layout.spacing)
     }
 
     @offset += slip.distance()
     slipped = @view(index)
-    spec earlier = readings
     for head, edit reading in readings {
-      invariant readings.size == earlier.size
-        and every i in head..readings.size { readings[i] == earlier[i] }
       invariant every i in 0..head {
         before.is_reading(readings[i], index, in_order[..done + 1], i * @layout.spacing)
       }

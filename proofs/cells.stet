@@ -65,12 +65,10 @@ pub proof fn cells_moved_up(row: Cells, count: Place) {
   decreases count
   claim every i in 0..128 { is_set(row.shl(count), i) == is_set(row, i - count) }
 
-  outside_is_blank(row)
   if count > 0 {
     cells_moved_up(row, count - 1)
     one_cell_more(row, count - 1)
     shifted_cells(row.shl(count - 1))
-    outside_is_blank(row.shl(count - 1))
   }
 }
 
@@ -78,12 +76,10 @@ pub proof fn cells_moved_down(row: Cells, count: Place) {
   decreases count
   claim every i in 0..128 { is_set(row.shr(count), i) == is_set(row, i + count) }
 
-  outside_is_blank(row)
   if count > 0 {
     cells_moved_down(row, count - 1)
     one_cell_more(row, count - 1)
     shifted_cells(row.shr(count - 1))
-    outside_is_blank(row.shr(count - 1))
   }
 }
 

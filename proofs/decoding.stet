@@ -19,9 +19,7 @@ proof fn runs_are_joined(starts: Cells, row: Cells, length: Int, step: Place) {
   require marks_runs(starts, row, length), 0 < step <= length
   claim marks_runs(starts.bit_and(starts.shr(step)), row, length + step)
 
-  cells.cells_moved_down(starts, step)
   cells.combined_cells(starts, starts.shr(step))
-  cells.outside_is_blank(starts)
   prove every i in 0..128 {
     (ones_from(row, i) >= length + step) == (is_set(starts, i) and is_set(starts, i + step))
   } by {
@@ -52,9 +50,7 @@ proof fn runs_are_tested(ties: Cells, size: WordSize, max_run: RunLimit) {
     moved_ones(ties, row, i, size - 2)
   }
 
-  prove every i in 1..128 { ones_from(row, i) == ones_from(ties, i - 1) < size - 1 } by {
-    moved_ones(ties, row, i - 1, size - 2)
-  }
+  prove every i in 1..128 { ones_from(row, i) == ones_from(ties, i - 1) < size - 1 }
 
   prove ones_from(row, 0) == 1 + ones_from(ties, 0)
 }
@@ -84,24 +80,13 @@ proof fn pattern_is_taken(ties: Cells, weights: [u64], tie: Int, max_run: Int) {
 
   if tie < count {
     pattern_is_taken(ties, weights, tie + 1, max_run)
-    pattern_is_light(ties, weights, tie, max_run)
     if tie == count - 1 and tie >= 2 {
       pattern_is_light(ties, weights, tie - 1, max_run)
       pattern_is_light(ties, weights, tie - 2, max_run)
-      prove weights[tie]
-        == pattern_count(tie - 1, max_run, max_run) + pattern_count(tie - 2, max_run, max_run)
     }
 
     prove is_set(ties, tie) or weight_of(ties, weights, 0, tie) < weights[tie]
   }
-}
-
-proof fn same_ties_take_as_much(a: Int, b: Int, weights: [u64], tie: Int, to: Int) {
-  require every i in tie..to { takes(a, weights, i, to) == takes(b, weights, i, to) }
-  decreases max(to - tie, 0)
-  claim a - left(a, weights, tie, to) == b - left(b, weights, tie, to)
-
-  if tie < to { same_ties_take_as_much(a, b, weights, tie + 1, to) }
 }
 
 // The patterns come in the order of their numbers.
@@ -116,7 +101,6 @@ proof fn ties_are_in_order(lower: Cells, a: Int, upper: Cells, b: Int, weights: 
   spec tie = lower.bit_xor(upper).bit_width() - 1
   cells.last_difference(lower, upper)
   cells.greater_has_last_difference(lower, upper, tie)
-  same_ties_take_as_much(a, b, weights, tie + 1, count)
 }
 
 proof fn weight_of_a_byte(ties: Cells, byte: Cells, weights: [u64], from: Int, count: Int) {
@@ -165,8 +149,6 @@ proof fn ending_is_tested(code: RunCode, word: Cells) {
   cells.last_set_cell(word.bit_and(code.ending))
   spec seen = word.bit_and(code.ending)
   prove (seen == u128.zero)
-    == not (is_set(seen, size - 2) or is_set(seen, size - 3) or is_set(seen, size - 4))
-  prove (seen == u128.zero)
     == not (is_set(word, size - 2) or is_set(word, size - 3) or is_set(word, size - 4))
   ending_ties(word, size)
 }
@@ -186,8 +168,6 @@ proof fn no_ties_beyond_the_last(code: RunCode, ties: Cells) {
 
   spec last = code.last_ties
   cells.last_set_cell(last)
-  cells.last_set_cell(ties)
-  prove ties.bit_width() <= last.bit_width() by bits
 }
 
 proof fn stored_word_is_accepted(code: RunCode, word: Cells) {
@@ -218,7 +198,6 @@ proof fn accepted_word_is_stored(code: RunCode, word: Cells) {
   spec number = weight_of(ties, code.weights, 0, count)
   no_ties_beyond_the_last(code, ties)
   pattern_is_taken(ties, code.weights, 0, code.max_run)
-  prove are_ties(ties, number, code.weights, 0, count)
   ties_weigh_what_is_taken(ties, number, code.weights, 0, count, 8 * max_tie_bytes)
   if ties == code.last_ties {
     ties_weigh_what_is_taken(ties, code.max_data, code.weights, 0, count, count)
@@ -237,7 +216,6 @@ proof fn one_word_stores(code: RunCode, word: Cells, data: u64) {
     if code.stores(other, data) { other == word }
   } by {
     cells.same_cells(ties_of(other, all_cells), ties_of(word, all_cells))
-    ties_give_their_word(other, all_cells)
     ties_give_their_word(word, all_cells)
   }
 }

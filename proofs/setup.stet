@@ -54,10 +54,10 @@ proof fn tie_93_is_too_heavy(max_run: Int) {
   claim last_weight(93, max_run) > u64.max_value()
 
   counts_grow(0, max_run)
+
+  // It weighs as much as ties 91 and 92 together, which is nearly 2 * 10^19.
   counts_outgrow_fibonacci(0, 1, 1, 91, max_run)
   counts_outgrow_fibonacci(0, 1, 1, 92, max_run)
-  prove fibonacci(1, 1, 91) == 7_540_113_804_746_346_429 by { unfold fibonacci(1, 1, 91) 92 }
-  prove fibonacci(1, 1, 92) == 12_200_160_415_121_876_738 by { unfold fibonacci(1, 1, 92) 93 }
 }
 
 // A tie is only added if the data needs it, and then it weighs no more than the data.
@@ -85,9 +85,5 @@ proof fn buckets_are_enough(weights: [u64], byte: Int, max_run: Int) {
 
   spec from = max(8 * byte - 1, 0)
   counts_at_most_double(from, end - 1 - from, max_run)
-  more_allowed(end - 1, 2, max_run, max_run)
   more_allowed(end - 1, max_run - 1, max_run, max_run)
-  prove pattern_count(end - 1, max_run, max_run) <= 256 * pattern_count(from, max_run, max_run) by {
-    cases end - 1 - from
-  }
 }

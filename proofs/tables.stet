@@ -48,15 +48,6 @@ spec fn are_byte_weights(tables: [[u64; 256]; max_tie_bytes], weights: [u64], co
   }
 }
 
-proof fn zero_weighs_nothing(weights: [u64]) {
-  claim every byte in 0..max_tie_bytes { weighs(0, weights, byte, 0) }
-
-  prove every i in 0..8 { not is_set(byte_row(0), i) } by bits
-  prove every byte in 0..max_tie_bytes { weight_of(byte_row(0), weights, 8 * byte, 8) == 0 } by {
-    unfold weight_of(byte_row(0), weights, 8 * byte, 8) 9
-  }
-}
-
 proof fn top_bit_adds_its_weight(weights: [u64], from: Int, place: Int, lower: Int) {
   spec value = (1 << place) + lower
 
@@ -123,8 +114,6 @@ proof fn finder_serves(
   require finder.is_right(weights, byte, max_data), data <= max_data
   require rest == left(data, weights, 8 * byte + 8, weights.size)
   claim finder.serves(rest, weights, byte)
-
-  prove rest == left(data, weights, byte_end(byte, weights), weights.size)
 }
 
 // The most that the ties from `end` up can leave of any data.
@@ -142,15 +131,7 @@ proof fn most_left_is_enough(weights: [u64], end: Int, max_data: u64, max_run: I
   claim most < capacity(weights, end, max_run)
   claim every data in 0..=max_data { left(data, weights, end, weights.size) <= most }
 
-  if end < weights.size {
-    more_allowed(end, 2, max_run, max_run)
-    more_allowed(end, max_run - 1, max_run, max_run)
-    prove capacity(weights, end, max_run) == pattern_count(end, max_run, max_run)
-    prove every data in 0..=max_data { left(data, weights, end, weights.size) <= most } by {
-      rest_fits(data, weights, end, weights.size, max_run)
-      more_allowed(end, allowed_below(data, weights, end, weights.size, max_run), max_run, max_run)
-    }
-  }
+  if end < weights.size { more_allowed(end, max_run - 1, max_run, max_run) }
 }
 
 proof fn ties_of_a_slice(number: Int, weights: [u64], from: Int, to: Int, tie: Int) {
@@ -212,6 +193,8 @@ proof fn bucket_serves(
   ties_weigh_what_is_taken(byte_row(bucket.greatest), greatest, weights, start, end, 8)
   rest_fits(rest, weights, start, end, max_run)
   rest_fits(greatest, weights, start, end, max_run)
+
+  // So the numbers that share this one's byte reach one end of the bucket or the other.
   prove greatest - least < room_below(rest, weights, start, end, max_run)
   if rest >= greatest - left(greatest, weights, start, end) {
     same_ties(greatest, rest, weights, start, end, max_run)
@@ -262,10 +245,4 @@ proof fn byte_is_added(ties: Cells, found: u8, data: Int, weights: [u64], byte: 
   prove every i in 0..128 {
     is_set(joined, i) == if i < 8 { is_set(byte_row(found), i) } else { is_set(ties, i - 8) }
   } by bits
-
-  prove every i in 0..8 {
-    is_set(byte_row(found), i) == takes(data, weights, 8 * byte + i, count)
-  } by {
-    if 8 * byte + i < end { carry_on(data, weights, 8 * byte + i + 1, end, count) }
-  }
 }

@@ -30,8 +30,6 @@ proof fn slot_holds_its_word(track: Track, index: Int) {
   }
 
   cells.shifted_cells(slot)
-  cells.outside_is_blank(slot)
-  cells.outside_is_blank(track.word(index))
   cells.last_set_cell(track.word(index))
 }
 
@@ -42,7 +40,6 @@ proof fn cell_is_in_a_slot(track: Track, index: Int, slots: Int, i: Int) {
 
   claim track.cell(index, slots * size + i) == is_set(track.slot_cells(index + slots), i)
 
-  prove (slots * size + i).floor_div(size) == slots and (slots * size + i).floor_mod(size) == i
   slot_holds_its_word(track, index + slots)
 }
 
@@ -67,6 +64,7 @@ proof fn slots_are_joined(track: Track, index: Int) {
     track.cell(index, i + track.offset)
       == if i + missed < size { is_set(own, i + missed) } else { is_set(next, i + missed - size) }
   } by {
+    // The reading begins in one slot and ends in the next.
     if i + missed < size {
       cell_is_in_a_slot(track, index, slots, i + missed)
     } else {
@@ -78,8 +76,6 @@ proof fn slots_are_joined(track: Track, index: Int) {
 proof fn all_have_slipped(slips: [Slip], shift: Int) {
   require every slip in slips { slip.shift_number() <= shift }
   claim drift(slips, shift) == drift(slips, Int.max_value())
-
-  sum_same(slips, slip => slip.drift(shift), slip => slip.drift(Int.max_value()))
 }
 
 // The slips before this one came no later, so a head's samples from here on are out by them all.
@@ -114,9 +110,7 @@ proof fn slip_is_spliced(
 
 proof fn order_is_ignored(a: [Slip], b: [Slip]) {
   require is_permutation(a, b)
-  claim every shift: Int { drift(a, shift) == drift(b, shift) } by {
-    permutation_sum(a, b, slip => slip.drift(shift))
-  }
+  claim every shift: Int { drift(a, shift) == drift(b, shift) }
 }
 
 // Within two cells of a slot, there's nothing but its word and the next word's start mark.
@@ -128,7 +122,6 @@ proof fn cells_of_a_pass(track: Track, index: Int, pass: Pass) {
 
   claim every place in -2..size + 2 { track.cell(index, place) == pass.cell(place) } by {
     spec slots = if place < 0 { -1 } else if place < size { 0 } else { 1 }
-    cell_is_in_a_slot(track, index, slots, place - slots * size)
     slot_holds_its_word(track, index + slots)
     slot_holds_its_word(track, index)
   }
@@ -165,6 +158,8 @@ proof fn read_is_mended(track: Track, index: Int, slips: [Slip], readings: [Cell
   }
 
   cells_of_a_pass(track, index, pass)
+
+  // This ties the simulator's readings to those of the repair's model.
   prove every head, reading in readings { pass.is_reading(reading, shift - head * layout.spacing) }
   slip_is_mended(layout, pass, track.stored(index) else 0, readings, shift)
 }

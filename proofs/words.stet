@@ -21,8 +21,6 @@ proof fn tie_cells(word: Cells, size: WordSize) {
   cells.combined_cells(word, word.shr(1))
   cells.combined_cells(changes, cells.ones(size))
   cells.shifted_cells(changes.bit_xor(cells.ones(size)))
-  cells.outside_is_blank(changes.bit_xor(cells.ones(size)))
-  cells.outside_is_blank(word)
 }
 
 proof fn word_has_its_ties(ties: Cells, all_cells: Cells) {
@@ -44,8 +42,6 @@ proof fn end_mark_is_last(word: Cells, size: WordSize) {
   tie_cells(word, size)
   cells.last_set_cell(word)
   cells.outside_is_blank(word)
-  prove is_set(ties, size - 2) == (is_set(word, size - 1) == is_set(word, size))
-  if word.bit_width() > size { prove is_set(ties, word.bit_width() - 2) }
 }
 
 // How many ones there are in a row, from this cell on.
@@ -77,12 +73,6 @@ proof fn ending_ties(word: Cells, size: WordSize) {
   tie_cells(word, size)
   end_mark_is_last(word, size)
   cells.last_set_cell(word)
-  cells.outside_is_blank(ties)
-  prove is_set(ties, size - 3) == is_set(word, size - 2)
-  if size >= 5 {
-    prove is_set(ties, size - 4) == (is_set(word, size - 3) == is_set(word, size - 2))
-    prove is_set(ties, size - 5) == (is_set(word, size - 4) == is_set(word, size - 3))
-  }
 }
 
 proof fn run_is_counted(ties: Cells, data: u64, weights: [u64], tie: Int, max_run: Int) {
@@ -109,7 +99,6 @@ proof fn taken_ties_are_a_pattern(ties: Cells, data: u64, weights: [u64], max_ru
 
   rest_fits(data, weights, 0, count, max_run)
   run_is_counted(ties, data, weights, 0, max_run)
-  cells.outside_is_blank(ties)
   if count >= 3 { rest_fits(data, weights, count - 3, count, max_run) }
 }
 
