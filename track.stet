@@ -32,64 +32,6 @@ pub type Track {
     not is_set(slot, 0) and @layout.decode(slot.shr(1)) is not none
   }
 
-// The data that a word of the track holds.
-pub spec fn Track.stored(self, index: Int) -> u64? { @layout.decode(@word(index)) }
-
-// A word's cells. The track is blank before its first word and after its last.
-pub spec fn Track.word(self, index: Int) -> Cells {
-  if 0 <= index < @slots.size { @slots[index].shr(1) } else { u128.zero }
-}
-
-// The track is this many cells ahead of where it was, and nothing else about it has changed.
-pub spec fn Track.is_moved(self, before: Track, distance: Int) -> Bool {
-  @offset == before.offset + distance
-    and @slots == before.slots
-    and identical(@layout, before.layout)
-}
-
-// Whether a cell of the track is 1, counting from the blank before this word.
-pub spec fn Track.cell(self, index: Int, place: Int) -> Bool {
-  size = @layout.word_size() + 3
-  is_set(@word(index + place.floor_div(size)), place.floor_mod(size) - 1)
-}
-
-// How far the slips have put the track ahead, by the end of this shift.
-pub spec fn drift(slips: [Slip], shift: Int) -> Int { slips.sum(slip => slip.drift(shift)) }
-
-pub spec fn Slip.drift(self, shift: Int) -> Int {
-  match self {
-    :skip(number) => if number <= shift { 1 } else { 0 }
-    :repeat(number) => if number <= shift { -1 } else { 0 }
-  }
-}
-
-// Whether this is what a head reads of a word, if it takes its first sample after shift `delay`.
-pub spec fn Track.is_reading(self, reading: Cells, index: Int, slips: [Slip], delay: Int) -> Bool {
-  every i in 0..128 {
-    is_set(reading, i)
-      == (i < @layout.word_size() + 3 and @cell(index, i + @offset + drift(slips, delay + i)))
-  }
-}
-
-pub spec fn Track.is_in_range(self, index: Int, slips: [Slip]) -> Bool {
-  0 <= index < @slots.size
-    and every slip in slips { slip.shift_number() < @layout.shifts_per_read() }
-}
-
-// Whether a read's only slip is left for the next read to correct. README.md has this as a table.
-pub spec fn Track.waits(self, index: Int, slip: Slip) -> Bool {
-  last_shifts = match (@offset, slip) {
-    (0, :skip(_)) => 2
-    (0, :repeat(_)) => 1
-    (-1, :skip(_)) => 1
-    (1, :skip(_)) => if index == @slots.size - 1 { 3 } else { 0 }
-    (1, :repeat(_)) => 2
-    else => 0
-  }
-
-  slip.shift_number() >= @layout.shifts_per_read() - last_shifts
-}
-
 // Makes a track of `size` words, which all hold 0.
 pub fn Track.new(take layout: Layout, size: Size) -> Track {
   claim never panics
@@ -139,7 +81,7 @@ pub fn Track.read(edit self, index: Int, slips: [Slip] = []) -> Mended fails Rea
     drift(slips, Int.max_value()) + if succeeds { result.correction } else { 0 },
   )
 
-  // It ends as it may begin, so this holds for any number of reads. proved.stet makes them.
+  // `acts_like_a_list`, in proved.stet, carries this through any number of reads.
   claim if before.offset.abs() <= 1 and slips.size <= 1 {
     succeeds and before.stored(index) == result.data and @offset.abs() <= slips.size
   }
@@ -224,4 +166,62 @@ fn Slip.distance(self) -> Int {
     :skip(_) => 1
     :repeat(_) => -1
   }
+}
+
+// The data that a word of the track holds.
+pub spec fn Track.stored(self, index: Int) -> u64? { @layout.decode(@word(index)) }
+
+// A word's cells. The track is blank before its first word and after its last.
+pub spec fn Track.word(self, index: Int) -> Cells {
+  if 0 <= index < @slots.size { @slots[index].shr(1) } else { u128.zero }
+}
+
+// The track is this many cells ahead of where it was, and nothing else about it has changed.
+pub spec fn Track.is_moved(self, before: Track, distance: Int) -> Bool {
+  @offset == before.offset + distance
+    and @slots == before.slots
+    and identical(@layout, before.layout)
+}
+
+// Whether a cell of the track is 1, counting from the blank before this word.
+pub spec fn Track.cell(self, index: Int, place: Int) -> Bool {
+  size = @layout.word_size() + 3
+  is_set(@word(index + place.floor_div(size)), place.floor_mod(size) - 1)
+}
+
+// How far the slips have put the track ahead, by the end of this shift.
+pub spec fn drift(slips: [Slip], shift: Int) -> Int { slips.sum(slip => slip.drift(shift)) }
+
+pub spec fn Slip.drift(self, shift: Int) -> Int {
+  match self {
+    :skip(number) => if number <= shift { 1 } else { 0 }
+    :repeat(number) => if number <= shift { -1 } else { 0 }
+  }
+}
+
+// Whether this is what a head reads of a word, if it takes its first sample after shift `delay`.
+pub spec fn Track.is_reading(self, reading: Cells, index: Int, slips: [Slip], delay: Int) -> Bool {
+  every i in 0..128 {
+    is_set(reading, i)
+      == (i < @layout.word_size() + 3 and @cell(index, i + @offset + drift(slips, delay + i)))
+  }
+}
+
+pub spec fn Track.is_in_range(self, index: Int, slips: [Slip]) -> Bool {
+  0 <= index < @slots.size
+    and every slip in slips { slip.shift_number() < @layout.shifts_per_read() }
+}
+
+// Whether a read's only slip is left for the next read to correct. README.md has this as a table.
+pub spec fn Track.waits(self, index: Int, slip: Slip) -> Bool {
+  last_shifts = match (@offset, slip) {
+    (0, :skip(_)) => 2
+    (0, :repeat(_)) => 1
+    (-1, :skip(_)) => 1
+    (1, :skip(_)) => if index == @slots.size - 1 { 3 } else { 0 }
+    (1, :repeat(_)) => 2
+    else => 0
+  }
+
+  slip.shift_number() >= @layout.shifts_per_read() - last_shifts
 }
