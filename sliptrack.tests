@@ -32,6 +32,16 @@ test "heads may span 2^56 cells and no more, however many there are" {
   expect Layout.new(64, 6, most + 2, 1) fails :span_too_large
 }
 
+test "no spacing is suggested if even the least would make the span too large" {
+  most = 1 << 56
+  (max_run, heads) = each((Int.max_value(), 2), (most + 1, 2), (most, 4), (6, most + 2))
+  expect refusal(max_run, heads, each(-1, 0, 6)) == :span_too_large
+
+  expect refusal(most, 2, 6) == :spacing_too_small(most)
+  expect refusal(most - 1, 4, 6) == :spacing_too_small(most / 3)
+  expect refusal(6, most + 1, 0) == :spacing_too_small(1)
+}
+
 test "the sizes of words for 64 bits" {
   for (max_run, size) in [(2, 95), (3, 76), (4, 70), (5, 68), (6, 67), (64, 67), (66, 67)] {
     expect Layout.new(64, max_run, 2, max_run).word_size() == size
