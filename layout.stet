@@ -71,16 +71,28 @@ pub fn Layout.new(data_bits: Int, max_run: Int, heads: Int, spacing: Int) -> Lay
     fails SetupError {
   claim never panics
   claim terminates
-  claim succeeds
-    == (1 <= data_bits <= 64 and heads >= 2 and 2 <= max_run <= (heads - 1) * spacing <= 1 << 56)
+  claim succeeds == is_layout(data_bits, max_run, heads, spacing)
 
   claim if succeeds {
     result.max_run() == max_run and result.heads == heads and result.spacing == spacing
   }
 
   claim if succeeds { result.max_data() == (1 << data_bits) - 1 }
+
+  // What an error says is true, and a spacing that it suggests is the least that's accepted.
+  claim if fails :data_bits_out_of_range { not 1 <= data_bits <= 64 }
+  claim if fails :run_limit_too_small { max_run < 2 }
+  claim if fails :too_few_heads { heads < 2 }
   claim if fails :spacing_too_small(least) {
-    (heads - 1) * (least - 1) < max_run <= (heads - 1) * least
+    spacing < least
+      and is_layout(data_bits, max_run, heads, least)
+      and (heads - 1) * (least - 1) < max_run
+  }
+
+  claim if fails :span_too_large {
+    heads >= 2 and every wider: Int {
+      wider < spacing or not max_run <= (heads - 1) * wider <= 1 << 56
+    }
   }
 
   bits = DataBits.of(data_bits) else fail :data_bits_out_of_range
@@ -90,6 +102,11 @@ pub fn Layout.new(data_bits: Int, max_run: Int, heads: Int, spacing: Int) -> Lay
   if span < max_run { fail :spacing_too_small(max_run.ceil_div(heads - 1)) }
   if span > max_span { fail :span_too_large }
   Layout { code: RunCode.new(bits, limit), heads, spacing }
+}
+
+// The conditions that README.md gives for a layout.
+spec fn is_layout(data_bits: Int, max_run: Int, heads: Int, spacing: Int) -> Bool {
+  1 <= data_bits <= 64 and heads >= 2 and 2 <= max_run <= (heads - 1) * spacing <= 1 << 56
 }
 
 pub fn Layout.max_run(self) -> Int { @code.max_run }
