@@ -23,7 +23,7 @@ pub type SetupError =
   | run_limit_too_small
   | too_few_heads
   | spacing_too_small(Int)  // This has the least spacing that would do.
-  | span_too_large
+  | span_too_large          // The span is too large, or would be with the least spacing.
 
 SetupError is Shown {
   fn text(self) -> Text {
@@ -32,7 +32,7 @@ SetupError is Shown {
       :run_limit_too_small => "a word can't hold data unless max_run is at least 2"
       :too_few_heads => "it takes at least 2 heads to repair a slip"
       :spacing_too_small(least) => "the heads have to be at least {least} cells apart"
-      :span_too_large => "the first and last heads are more than 2^56 cells apart"
+      :span_too_large => "the first and last heads can't be more than 2^56 cells apart"
     }
   }
 }
@@ -98,9 +98,9 @@ pub fn Layout.new(data_bits: Int, max_run: Int, heads: Int, spacing: Int) -> Lay
   bits = DataBits.of(data_bits) else fail :data_bits_out_of_range
   limit = RunLimit.of(max_run) else fail :run_limit_too_small
   if heads < 2 { fail :too_few_heads }
-  span = i128(heads - 1) * spacing
-  if span < max_run { fail :spacing_too_small(max_run.ceil_div(heads - 1)) }
-  if span > max_span { fail :span_too_large }
+  least = max_run.ceil_div(heads - 1)
+  if i128(heads - 1) * max(spacing, least) > max_span { fail :span_too_large }
+  if spacing < least { fail :spacing_too_small(least) }
   Layout { code: RunCode.new(bits, limit), heads, spacing }
 }
 
