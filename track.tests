@@ -121,6 +121,17 @@ test "just the shift numbers that are out of range panic, wherever they are in t
   expect panics(each(Call.sense(0, slips), Call.read(0, slips)), offset: 0) == (shift >= 12)
 }
 
+test "slips that cancel out don't overflow the offset, in either order" {
+  offset = each(Int.min_value(), Int.max_value())
+  slips: List<Slip> = each([:skip(3), :repeat(3)], [:repeat(3), :skip(3)], [:skip(3), :repeat(5)])
+  expect not panics(each(Call.sense(0, slips), Call.read(0, slips)), offset)
+}
+
+test "a slip that leaves the offset out of an Int's range panics" {
+  (slip, offset) = each((Slip.skip(3), Int.max_value()), (Slip.repeat(3), Int.min_value()))
+  expect panics(each(Call.sense(0, [slip]), Call.read(0, [slip])), offset)
+}
+
 test "a shift number can't be negative" {
   sim.allow_panics(1)
   (shift, is_skip) = (each(-1, Int.min_value()), each(false, true))
