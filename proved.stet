@@ -3,7 +3,7 @@
 import ./cells { Cells }
 import ./layout { Layout, Mended, slip_is_mended }
 import ./repair { Pass }
-import ./track { Slip, Track }
+import ./track { Slip, Track, drift }
 
 pub type Use = write(Int, u64) | read(Int) | read_with_slip(Int, Slip)
 
@@ -47,10 +47,43 @@ pub spec fn is_allowed(use: Use, layout: Layout, size: Int) -> Bool {
   match use {
     :write(index, data) => 0 <= index < size and data <= layout.max_data()
     :read(index) => 0 <= index < size
-    :read_with_slip(index, :skip(shift) | :repeat(shift)) => {
-      0 <= index < size and shift < layout.word_size() + 3 + (layout.heads - 1) * layout.spacing
+    :read_with_slip(index, slip) => 0 <= index < size and is_shift_of_a_read(slip, layout)
+  }
+}
+
+pub spec fn is_shift_of_a_read(slip: Slip, layout: Layout) -> Bool {
+  match slip {
+    :skip(shift) | :repeat(shift) => {
+      shift < layout.word_size() + 3 + (layout.heads - 1) * layout.spacing
     }
   }
+}
+
+// Beyond the guarantee too, `sense` returns for any slips in any order, as long as an Int can say
+// where they leave the track.
+pub fn sense_any_slips(edit track: Track, index: Int, slips: [Slip]) -> List<Cells> {
+  proved require every slip in slips { is_shift_of_a_read(slip, track.layout) }
+  proved require 0 <= index < track.size()
+  proved require Int.min_value() <= track.offset + drift(slips, Int.max_value()) <= Int.max_value()
+
+  claim never panics
+  claim terminates
+
+  track.sense(index, slips)
+}
+
+// So does `read`, unless it fails, if that leaves room for a correction.
+pub fn read_any_slips(edit track: Track, index: Int, slips: [Slip]) -> Mended {
+  proved require every slip in slips { is_shift_of_a_read(slip, track.layout) }
+  proved require 0 <= index < track.size()
+  proved require Int.min_value() + 2
+    <= track.offset + drift(slips, Int.max_value())
+    <= Int.max_value() - 2
+
+  claim never panics
+  claim terminates
+
+  track.read(index, slips)
 }
 
 // With a simulator of your own, any single skip or repeat is mended, in any shift, whatever data
