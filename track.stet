@@ -115,15 +115,16 @@ pub fn Track.sense(edit self, index: Int, slips: [Slip] = []) -> List<Cells> {
     before.is_reading(reading, index, slips, head * @layout.spacing)
   }
 
-  var readings = List.filled(@layout.heads, @view(index))
+  // The offset is only changed at the end, so slips that cancel out can't overflow it.
+  var readings = List.filled(@layout.heads, @view(index, 0)), moved = 0
   in_order = slips.sorted_by(slip => slip.shift_number())
   for done, slip in in_order {
     invariant every head, reading in readings {
       before.is_reading(reading, index, in_order[..done], head * @layout.spacing)
     }
 
-    @offset += slip.distance()
-    slipped = @view(index)
+    moved += slip.distance()
+    slipped = @view(index, moved)
     for head, edit reading in readings {
       invariant every i in 0..head {
         before.is_reading(readings[i], index, in_order[..done + 1], i * @layout.spacing)
@@ -137,18 +138,23 @@ pub fn Track.sense(edit self, index: Int, slips: [Slip] = []) -> List<Cells> {
   }
 
   proof order_is_ignored(slips, in_order)
+  @shift(moved)
   readings
 }
 
-// Returns what a head would read for this word if the track didn't slip any further.
-fn Track.view(self, index: Int) -> Cells {
-  claim @is_view(result, index, @offset)
+// Returns what a head would read for this word if the track were `moved` cells farther ahead.
+fn Track.view(self, index: Int, moved: Int) -> Cells {
+  require 0 <= index < @size()
 
-  proof slots_are_joined(self, index)
-  if @offset == 0 { return @slots[index] }
+  claim @is_view(result, index, @offset + moved)
+  claim never panics
+
+  offset = i128(@offset) + moved
+  proof slots_are_joined(self, index, offset)
+  if offset == 0 { return @slots[index] }
   size = @layout.reading_size()
-  start = index + @offset.floor_div(size)
-  missed = @offset.floor_mod(size)
+  start = index + Int(offset.floor_div(size))
+  missed = Int(offset.floor_mod(size))
   cells.first(@slot(start).shr(missed).bit_or(@slot(start + 1).shl(size - missed)), size)
 }
 

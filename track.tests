@@ -124,7 +124,11 @@ test "just the shift numbers that are out of range panic, wherever they are in t
 test "slips that cancel out don't overflow the offset, in either order" {
   offset = each(Int.min_value(), Int.max_value())
   slips: List<Slip> = each([:skip(3), :repeat(3)], [:repeat(3), :skip(3)], [:skip(3), :repeat(5)])
-  expect not panics(each(Call.sense(0, slips), Call.read(0, slips)), offset)
+  var track = Track.new(Layout.new(3, 2, 2, 2), 2)
+  track.shift(offset)
+  expect track.sense(0, slips) == [Cells {}, Cells {}]
+  expect track.read(0, slips) fails :beyond_repair
+  expect track.offset == offset
 }
 
 test "a slip that leaves the offset out of an Int's range panics" {

@@ -43,16 +43,16 @@ proof fn cell_is_in_a_slot(track: Track, index: Int, slots: Int, i: Int) {
   slot_holds_its_word(track, index + slots)
 }
 
-proof fn slots_are_joined(track: Track, index: Int) {
+proof fn slots_are_joined(track: Track, index: Int, offset: Int) {
   spec size = track.layout.word_size() + 3
-  spec slots = track.offset.floor_div(size)
-  spec missed = track.offset.floor_mod(size)
+  spec slots = offset.floor_div(size)
+  spec missed = offset.floor_mod(size)
   spec own = track.slot_cells(index + slots)
   spec next = track.slot_cells(index + slots + 1)
   spec joined = own.shr(missed).bit_or(next.shl(size - missed))
 
-  claim track.is_view(cells.first(joined, size), index, track.offset)
-  claim if track.offset == 0 { track.is_view(own, index, 0) }
+  claim track.is_view(cells.first(joined, size), index, offset)
+  claim if offset == 0 { track.is_view(own, index, 0) }
 
   slot_holds_its_word(track, index + slots)
   cells.outside_is_blank(next)
@@ -61,7 +61,7 @@ proof fn slots_are_joined(track: Track, index: Int) {
   cells.combined_cells(own.shr(missed), next.shl(size - missed))
   cells.first_cells(joined, size)
   prove every i in 0..size {
-    track.cell(index, i + track.offset)
+    track.cell(index, i + offset)
       == if i + missed < size { is_set(own, i + missed) } else { is_set(next, i + missed - size) }
   } by {
     // The reading begins in one slot and ends in the next.
