@@ -81,6 +81,13 @@ pub fn Track.read(edit self, index: Int, slips: [Slip] = []) -> Mended fails Rea
     drift(slips, Int.max_value()) + if succeeds { result.correction } else { 0 },
   )
 
+  // Whatever the slips, it never guesses: its answer is what `mend` made of the heads' readings.
+  claim before Layout.mend(own, seen) {
+    identical(own, before.layout) and Track.sense(index: index, slips: slips) returned seen
+  }
+
+  claim if succeeds { Layout.mend returned result } else { Layout.mend failed }
+
   // `acts_like_a_list`, in proved.stet, carries this through any number of reads.
   claim if before.offset.abs() <= 1 and slips.size <= 1 {
     succeeds and before.stored(index) == result.data and @offset.abs() <= slips.size

@@ -22,6 +22,18 @@ test "each head sees the same slip at a different place" {
   expect track.offset == -1
 }
 
+// Turns drawn numbers into slips, and into the same faults for the model.
+fn slips_and_faults(layout: Layout, drawn: Faults) -> (List<Slip>, List<model.Fault>) {
+  var slips = List<Slip>(), faults = List<model.Fault>()
+  for (is_skip, number) in drawn {
+    shift = Int(number) % layout.shifts_per_read()
+    slips.push(if is_skip { :skip(shift) } else { :repeat(shift) })
+    faults.push(model.Fault { shift, extra: if is_skip { 1 } else { -1 } })
+  }
+
+  (slips, faults)
+}
+
 test "the heads see what they would on a tape that moves a cell at a time" (
   data_bits: DataBits,
   heads: Heads,
@@ -34,13 +46,7 @@ test "the heads see what they would on a tape that moves a cell at a time" (
   words = numbers.map(number => layout.encode(model.fit(number, data_bits)))
   tape = model.tape(words, layout.word_size())
   size = layout.word_size() + 3
-
-  var slips = List<Slip>(), faults = List<model.Fault>()
-  for (is_skip, number) in drawn {
-    shift = Int(number) % layout.shifts_per_read()
-    slips.push(if is_skip { :skip(shift) } else { :repeat(shift) })
-    faults.push(model.Fault { shift, extra: if is_skip { 1 } else { -1 } })
-  }
+  (slips, faults) = slips_and_faults(layout, drawn)
 
   var track = Track.new(layout, 3)
   for index, number in numbers { track.write(index, model.fit(number, data_bits)) }
@@ -52,6 +58,30 @@ test "the heads see what they would on a tape that moves a cell at a time" (
     ahead += faults.sum(fault => fault.extra)
     expect track.offset == ahead
   }
+}
+
+type Near = Int where -3 <= it <= 3
+
+test "with any slips, a read gives just what the heads' readings are mended to" (
+  data_bits: DataBits,
+  spacing: Spacing,
+  number: u64,
+  offset: Near,
+  drawn: Faults,
+) {
+  layout = Layout.new(data_bits, spacing, 2, spacing)
+  data = model.fit(number, data_bits)
+  tape = model.tape([layout.encode(data), layout.encode(0)], layout.word_size())
+  (slips, faults) = slips_and_faults(layout, drawn)
+  readings = model.sweep(tape, offset, layout.word_size() + 3, 2, spacing, faults)
+  expected: Mended? = layout.mend(readings) catch :beyond_repair { none }
+
+  var track = Track.new(layout, 2)
+  track.write(0, data)
+  track.shift(offset)
+  mended: Mended? = track.read(0, slips) catch :beyond_repair { none }
+  expect mended == expected
+  expect track.offset == offset + faults.sum(fault => fault.extra) + (expected?.correction else 0)
 }
 
 test "a write that's refused leaves the word as it was" {
