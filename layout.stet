@@ -128,6 +128,7 @@ pub fn Layout.shifts_per_read(self) -> Int { @reading_size() + (@heads - 1) * @s
 pub fn Layout.encode(self, data: u64) -> Cells fails TooWide {
   claim never panics
   claim succeeds == (data <= @max_data())
+  claim if fails TooWide { max_data } { max_data == @max_data() }
   claim if succeeds { has_no_run_over(result, @word_size(), @max_run()) }
   claim if succeeds { has_marks(result, @word_size()) }
 
@@ -165,6 +166,7 @@ pub fn Layout.mend(self, readings: [Cells]) -> Mended fails ReadError {
   claim never allocates
   claim terminates
 
+  claim (fails :wrong_number_of_readings) == (readings.size != @heads)
   claim if succeeds { readings.size == @heads and -2 <= result.correction <= 2 }
 
   // It never guesses: the answer accounts for every cell that every head read.
