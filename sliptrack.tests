@@ -42,6 +42,11 @@ test "no spacing is suggested if even the least would make the span too large" {
   expect refusal(6, most + 1, 0) == :spacing_too_small(1)
 }
 
+test "the advice on spacing counts one cell or several" {
+  expect "{SetupError.spacing_too_small(1)}" == "the heads have to be at least 1 cell apart"
+  expect "{SetupError.spacing_too_small(6)}" == "the heads have to be at least 6 cells apart"
+}
+
 test "the sizes of words for 64 bits" {
   for (max_run, size) in [(2, 95), (3, 76), (4, 70), (5, 68), (6, 67), (64, 67), (66, 67)] {
     expect Layout.new(64, max_run, 2, max_run).word_size() == size
