@@ -31,7 +31,7 @@ SetupError is Shown {
       :data_bits_out_of_range => "a word holds from 1 to 64 bits of data"
       :run_limit_too_small => "a word can't hold data unless max_run is at least 2"
       :too_few_heads => "it takes at least 2 heads to repair a slip"
-      :spacing_too_small(least) => "the heads have to be at least {least} cells apart"
+      :spacing_too_small(least) => "the heads have to be at least {least.with_noun("cell")} apart"
       :span_too_large => "the first and last heads can't be more than 2^56 cells apart"
     }
   }
