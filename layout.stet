@@ -66,7 +66,7 @@ ReadError is Shown {
 // Sets up words that hold `data_bits` bits with no run longer than `max_run`, to be read by `heads`
 // heads that stand `spacing` cells apart. It fails unless the first head and the last are at least
 // `max_run` cells apart. If they were closer, every head could lose a bit from the same run, and
-// nothing would show which run that was.
+// in a long enough word nothing would show which run that was.
 pub fn Layout.new(data_bits: Int, max_run: Int, heads: Int, spacing: Int) -> Layout
     fails SetupError {
   claim never panics

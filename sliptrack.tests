@@ -134,20 +134,35 @@ test "every slip in a word of 64 bits is mended" (max_run: Limit, heads: Heads, 
   for (readings, mended) in single_slips(layout, data) { expect layout.mend(readings) == mended }
 }
 
-test "heads that were one cell closer couldn't tell two words apart" {
-  max_run = each(2..=4)
-  layout = tightest(7, max_run, 2)
+// Whether two words can give the same readings to heads that span one cell less than the limit,
+// with one slip from one of these starts.
+fn is_ambiguous(data_bits: Int, max_run: Int, starts: [Int], extras: [Int]) -> Bool {
+  layout = tightest(data_bits, max_run, 2)
   size = layout.reading_size()
-  var sources = Map<List<Cells>, u64>(), is_ambiguous = false
+  var sources = Map<List<Cells>, u64>()
   for data in 0..=layout.max_data() {
     tape = model.tape([layout.encode(data)], layout.word_size())
-    for shift in 0..size {
-      readings = model.sweep(tape, 0, size, 2, max_run - 1, [model.Fault { shift, extra: 1 }])
-      if sources.get_or_insert(readings, data) != data { is_ambiguous = true }
+    for start in starts {
+      for extra in extras {
+        for shift in 0..size {
+          readings = model.sweep(tape, start, size, 2, max_run - 1, [model.Fault { shift, extra }])
+          if sources.get_or_insert(readings, data) != data { return true }
+        }
+      }
     }
   }
 
-  expect is_ambiguous
+  false
+}
+
+test "heads that were one cell closer couldn't tell two words apart" {
+  expect is_ambiguous(7, each(2..=4), starts: [0], extras: [1])
+}
+
+// With a limit of `data_bits` or more, closer heads could do. NOTES.md asks the owner about that.
+test "nor could they with any limit below the data size, once a slip is waiting" {
+  data_bits = each(3..=10)
+  expect is_ambiguous(data_bits, each(2..data_bits), starts: [-1, 0, 1], extras: [-1, 1])
 }
 
 test "there has to be a reading for each head" {
