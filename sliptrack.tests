@@ -159,7 +159,7 @@ test "heads that were one cell closer couldn't tell two words apart" {
   expect is_ambiguous(7, each(2..=4), starts: [0], extras: [1])
 }
 
-// With a limit of `data_bits` or more, closer heads could do. NOTES.md asks the owner about that.
+// With a limit of `data_bits` or more, closer heads could do. The owner chose to keep the rule.
 test "nor could they with any limit below the data size, once a slip is waiting" {
   data_bits = each(3..=10)
   expect is_ambiguous(data_bits, each(2..data_bits), starts: [-1, 0, 1], extras: [-1, 1])
