@@ -26,6 +26,8 @@ pub type Track {
   // How many cells the track is ahead of where it should be. Only a simulation can know this, so
   // the repair never looks at it.
   pub readonly offset: Int = 0,
+  // Whether a read has been refused.
+  pub readonly is_lost: Bool = false,
 }
   // Each slot has a blank, and then an encoded word.
   claim every slot in @slots {
@@ -37,6 +39,7 @@ pub fn Track.new(take layout: Layout, size: Size) -> Track {
   claim never panics
   claim identical(result.layout, layout) and result.size() == size and result.offset == 0
   claim every index in 0..size { result.stored(index) == 0 }
+  claim not result.is_lost
 
   zero = layout.encode(0) catch _ { panic("every layout can hold 0") }
   proof word_fits_its_slot(zero)
@@ -57,6 +60,7 @@ pub fn Track.write(edit self, index: Int, data: u64) fails TooWide {
   // It touches no other word, and leaves a slip that's waiting for the next read to correct.
   claim every other: Int { other == index or @word(other) == (old self).word(other) }
   claim @offset == old @offset and @size() == (old self).size() and identical(@layout, old @layout)
+  claim @is_lost == old @is_lost
 
   word = @layout.encode(data)
   proof word_fits_its_slot(word)
@@ -65,13 +69,13 @@ pub fn Track.write(edit self, index: Int, data: u64) fails TooWide {
 
 // Moves the track forward by exactly this many cells, or back if it's negative.
 pub fn Track.shift(edit self, distance: Int) {
-  claim @is_moved(old self, distance)
+  claim @is_moved(old self, distance) and @is_lost == old @is_lost
 
   @offset += distance
 }
 
 // Reads a word, mends it and applies the corrective shift. If it fails, the track stays where the
-// slips left it.
+// slips left it, and is lost. It answers the same whether the track was lost or not.
 pub fn Track.read(edit self, index: Int, slips: [Slip] = []) -> Mended fails ReadError {
   spec before = old self
 
@@ -80,6 +84,8 @@ pub fn Track.read(edit self, index: Int, slips: [Slip] = []) -> Mended fails Rea
     before,
     drift(slips, Int.max_value()) + if succeeds { result.correction } else { 0 },
   )
+
+  claim @is_lost == (before.is_lost or fails)
 
   // Whatever the slips, it never guesses: its answer is what `mend` made of the heads' readings.
   claim before Layout.mend(own, seen) {
@@ -102,7 +108,11 @@ pub fn Track.read(edit self, index: Int, slips: [Slip] = []) -> Mended fails Rea
     read_is_mended(before, index, slips, readings)
   }
 
-  mended = @layout.mend(readings)
+  mended = @layout.mend(readings) catch e {
+    @is_lost = true
+    fail e
+  }
+
   @shift(mended.correction)
   mended
 }
@@ -116,7 +126,7 @@ pub fn Track.sense(edit self, index: Int, slips: [Slip] = []) -> List<Cells> {
   spec before = old self
 
   claim before.is_in_range(index, slips)  // No other call returns.
-  claim @is_moved(before, drift(slips, Int.max_value()))
+  claim @is_moved(before, drift(slips, Int.max_value())) and @is_lost == before.is_lost
   claim result.size == @layout.heads
   claim every head, reading in result {
     before.is_reading(reading, index, slips, head * @layout.spacing)
@@ -189,7 +199,7 @@ pub spec fn Track.word(self, index: Int) -> Cells {
   if 0 <= index < @slots.size { @slots[index].shr(1) } else { u128.zero }
 }
 
-// The track is this many cells ahead of where it was, and nothing else about it has changed.
+// The track is this many cells ahead of where it was, and has the same layout and words.
 pub spec fn Track.is_moved(self, before: Track, distance: Int) -> Bool {
   @offset == before.offset + distance
     and @slots == before.slots

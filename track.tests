@@ -291,6 +291,29 @@ test "a slip inside a word is corrected at once" {
   expect track.read(7) == Mended { data: 12648430, correction: 0 }
 }
 
+test "a refused read makes the track lost, and a mended one doesn't" {
+  var track = track_with_two_words()
+  expect not track.is_lost
+  expect track.read(7, [:skip(30)]) succeeds
+  expect not track.is_lost
+  expect track.read(7, [:skip(20), :skip(40)]) fails :beyond_repair
+  expect track.is_lost
+}
+
+test "writing, sensing, moving and good reads leave a track as lost as it was" {
+  var track = track_with_two_words()
+  was_lost = each(false, true)
+  if was_lost {
+    expect track.read(7, [:skip(20), :skip(40)]) fails :beyond_repair
+  }
+
+  expect track.read(7) == Mended { data: 12648430, correction: if was_lost { -2 } else { 0 } }
+  track.write(7, 5)
+  _ = track.sense(7, [:skip(20), :skip(40)])
+  track.shift(-2)
+  expect track.is_lost == was_lost
+}
+
 // Slips near either end of a read are the hard ones, so they're drawn as often as all the others.
 type Edge = Int where 0 <= it < 4
 type When = after_first(Edge) | before_last(Edge) | anywhere(u16)
