@@ -3,12 +3,15 @@
 pub module
 
 import ./cells
+import ./homing
 import ./layout
 import ./track
 
 pub type ShiftNumber = track.ShiftNumber
 
 pub type Cells = cells.Cells
+pub type Homing = homing.Homing
+pub type HomingStatus = homing.HomingStatus
 pub type Layout = layout.Layout
 pub type Mended = layout.Mended
 pub type ReadError = layout.ReadError

@@ -1,0 +1,74 @@
+// Brings a track back in line, from what the heads see alone.
+//
+// Words can all look alike, so the only landmark is where the track begins. A homing backs up until
+// the heads are over the blanks before the first word, and then steps forward until they see a 1.
+// That's the first word's start mark. A skip can hide it from one head, but not from two.
+//
+// No pass over the words is all blank, since it takes in a start mark or an end mark. So if the
+// first pass is blank, the heads are before the words or past them, and if they're past them, they
+// never see a 1. If it isn't blank, the track was out of reach, and the 1 could be any word's.
+
+import ./cells { Cells }
+import ./layout { Layout, ReadError }
+import ./run_code { WordSize }
+
+pub const max_reach = 1 << 56
+
+pub type HomingStatus = needs_pass | succeeded | failed
+
+// A homing in progress. Make its `next_move`, and then, if it needs a pass, sweep the track as a
+// read of word 0 would and give it the readings. Repeat that until it has succeeded or failed.
+pub type Homing {
+  word_size: WordSize,
+  heads: Int,
+  reach: Size,
+  pub readonly status: HomingStatus = :needs_pass,
+  // How many cells to move the track forward now, or back if it's negative. A homing that has ended
+  // has one too: it brings the track in line, or after a failure, undoes the other moves.
+  pub readonly next_move: Int,
+  // The sum of the moves, with `next_move`.
+  pub readonly correction: Int,
+  pub readonly passes: Int = 0,
+}
+
+// Begins to home a track that's at most `reach` cells out of line, either way.
+pub fn Homing.new(layout: Layout, reach: Int) -> Homing {
+  require 0 <= reach <= max_reach
+
+  back = -(reach + layout.reading_size())
+  Homing {
+    word_size: layout.word_size(),
+    heads: layout.heads,
+    reach,
+    next_move: back,
+    correction: back,
+  }
+}
+
+// Takes what each head saw in the pass that was asked for, as `Layout.mend` does, and decides on
+// the next move. It fails, and changes nothing, unless there's one reading for each head.
+pub fn Homing.see(edit self, readings: [Cells]) fails ReadError {
+  require @status == :needs_pass
+
+  if readings.size != @heads { fail :wrong_number_of_readings }
+  blanks = readings[0].bit_or(readings[@heads - 1]).trailing_zeros()
+  is_blank = blanks >= @word_size + 3
+  @passes += 1
+  if is_blank and @passes < @max_passes() {
+    // After a skip, a longer step could bring the start mark to the first sample, where a second
+    // skip would hide it from every head.
+    @next_move = @word_size + 1
+  } else if not is_blank and @passes > 1 {
+    @status = :succeeded
+    @next_move = blanks - 1  // In line, one blank comes before the word.
+  } else {
+    @status = :failed
+    @next_move = -@correction
+  }
+
+  @correction += @next_move
+}
+
+// This many reach the start mark from the far end of the reach, even if each loses a cell to a
+// repeat.
+fn Homing.max_passes(self) -> Int { 3 + 2 * @reach / @word_size }

@@ -1,0 +1,96 @@
+import sim
+import tasks
+import ./model { Fault }
+import ./tape { Tape }
+
+test "a homing, worked by hand" {
+  // A word has 7 cells. The track is 3 ahead, so the first pass begins 12 cells before it does.
+  var homing = Homing.new(Layout.new(3, 2, 2, 2), 5)
+  expect homing.next_move == -15
+  homing.see([Cells {}, Cells {}])
+  expect (homing.status, homing.next_move) == (:needs_pass, 8)
+  homing.see([model.row("0000010101"), model.row("0000010101")])
+  expect (homing.status, homing.next_move) == (:succeeded, 4)
+  expect (homing.correction, homing.passes) == (-3, 2)
+}
+
+test "there has to be a reading for each head, and a pass without them doesn't count" {
+  var homing = Homing.new(Layout.new(8, 4, 3, 2), 5)
+  before = homing
+  expect homing.see(List.filled(each(0, 2, 4), Cells {})) fails :wrong_number_of_readings
+  expect homing == before
+}
+
+test "a homing that has ended takes no more readings" {
+  sim.allow_panics(1)
+  reach = each(0, 100)
+  expect tasks.isolated(() => {
+    layout = Layout.new(3, 2, 2, 2)
+    var tape = Tape.new(layout, [0], 50)
+    var homing = tape.home(layout, reach)
+    homing.see([Cells {}, Cells {}])
+  }) fails tasks.StopReport(_)
+}
+
+test "with no words, homing fails and undoes its moves" {
+  layout = Layout.new(64, 6, 2, 6)
+  (reach, start) = (each(0, 100), each(-5, 0, 5))
+  var tape = Tape.new(layout, [], start)
+  homing = tape.home(layout, reach)
+  expect (homing.status, homing.correction, tape.offset) == (:failed, 0, start)
+  expect homing.passes <= 5 + 2 * reach / 67
+}
+
+// Homes the tape with every choice of one slip or none for each pass. Choices that leave the tape
+// and the homing the same go on as one.
+fn expect_good_homings(layout: Layout, cells: [Bool], start: Int, reach: Int) {
+  var choices: List<Fault> = [Fault { shift: 0, extra: 0 }]
+  for shift in 0..layout.shifts_per_read() {
+    choices.extend([Fault { shift, extra: 1 }, Fault { shift, extra: -1 }])
+  }
+
+  // Each has where the tape would be without the homing's moves.
+  var pending: List<(Homing, Int)> = [(Homing.new(layout, reach), start)]
+  while pending.pop() is some((earlier, began)) {
+    for fault in choices {
+      at = began + earlier.correction
+      var homing = copy earlier
+      homing.see(model.sweep(cells, at, layout.word_size() + 3, layout.heads, layout.spacing, [
+        fault,
+      ]))
+
+      expect homing.passes <= 5 + 2 * reach / layout.word_size()
+      expect homing.correction == earlier.correction + homing.next_move
+      match homing.status {
+        :needs_pass => _ = pending.push_unique((homing, began + fault.extra))
+        :succeeded => expect (began + fault.extra + homing.correction).abs() <= fault.extra.abs()
+        :failed => expect start.abs() > reach and homing.correction == 0
+      }
+    }
+  }
+}
+
+test "short words are homed from any start, with every choice of one slip or none for each pass" {
+  // The limit of 9 allows words that are nearly all blank, and the spacing of 12 is over a word.
+  (data_bits, max_run, heads, spacing) =
+    each((1, 2, 2, 2), (1, 3, 4, 1), (3, 2, 2, 12), (4, 9, 2, 9))
+  layout = Layout.new(data_bits, max_run, heads, spacing)
+  (size, reach) = (each(1, 2), each(0, 4))
+  for data in 0..=layout.max_data() {
+    tape = Tape.new(layout, List.filled(size, data), 0)
+    for start in -15..=tape.cells.size + 15 {
+      expect_good_homings(layout, tape.cells, start, reach)
+    }
+  }
+}
+
+test "a repeat in every pass doesn't keep a homing from the far end of its reach" {
+  layout = Layout.new(each(1, 3, 64), 3, 2, 3)
+  faults: List<List<Fault>> = List.filled(100, [Fault { shift: 0, extra: -1 }])
+  for reach in 0..=100 {
+    var tape = Tape.new(layout, [0], -reach)
+    homing = tape.home(layout, reach, faults)
+    expect homing.status == :succeeded and tape.offset.abs() <= 1
+    expect homing.passes <= 5 + 2 * reach / layout.word_size()
+  }
+}
