@@ -10,7 +10,9 @@ import ./track
 pub type ShiftNumber = track.ShiftNumber
 
 pub type Cells = cells.Cells
+pub type Homed = track.Homed
 pub type Homing = homing.Homing
+pub type HomingFailed = track.HomingFailed
 pub type HomingStatus = homing.HomingStatus
 pub type Layout = layout.Layout
 pub type Mended = layout.Mended

@@ -9,6 +9,7 @@ part proofs/track
 
 import u128
 import ./cells { Cells, is_set }
+import ./homing { Homing, max_reach }
 import ./layout { Layout, Mended, ReadError, TooWide, slip_is_mended }
 import ./repair { Pass }
 
@@ -20,13 +21,25 @@ pub type Slip =
 // A read can take more shifts than a Size can count.
 pub type ShiftNumber = Int where it >= 0
 
+pub data Homed {
+  // The sum of the homing's moves.
+  correction: Int,
+  passes: Int,
+}
+
+pub data HomingFailed { passes: Int }
+
+HomingFailed is Shown {
+  fn text(self) -> Text { "homing didn't find the track's first word within its reach" }
+}
+
 pub type Track {
   pub readonly layout: Layout,
   slots: List<Cells>,
   // How many cells the track is ahead of where it should be. Only a simulation can know this, so
   // the repair never looks at it.
   pub readonly offset: Int = 0,
-  // Whether a read has been refused.
+  // Whether a read has been refused or a homing has failed, and no homing has succeeded since.
   pub readonly is_lost: Bool = false,
 }
   // Each slot has a blank, and then an encoded word.
@@ -132,8 +145,39 @@ pub fn Track.sense(edit self, index: Int, slips: [Slip] = []) -> List<Cells> {
     before.is_reading(reading, index, slips, head * @layout.spacing)
   }
 
+  @sweep(index, 0, slips)
+}
+
+// Brings the track back in line, if it's at most `reach` cells out. `slips` has a list for each
+// pass, in order. If it fails, the track stays where the slips left it, and is lost.
+pub fn Track.home(edit self, reach: Int, slips: [List<Slip>] = []) -> Homed fails HomingFailed {
+  require 0 <= reach <= max_reach
+
+  // The moves are only added to the offset at the end, so those that are undone can't overflow it.
+  var homing = Homing.new(@layout, reach)
+  while homing.status == :needs_pass {
+    readings = @sweep(0, homing.correction, slips_in_pass(slips, homing.passes))
+    homing.see(readings) catch _ { panic("a pass gives one reading for each head") }
+  }
+
+  @shift(homing.correction)
+  @is_lost = homing.status == :failed
+  if @is_lost { fail HomingFailed { passes: homing.passes } }
+  Homed { correction: homing.correction, passes: homing.passes }
+}
+
+fn slips_in_pass(slips: [List<Slip>], pass: Int) -> [Slip] {
+  if pass < slips.size { slips[pass] } else { [] }
+}
+
+// Makes a pass that begins `ahead` cells past this word. Only its slips are added to the offset.
+inline fn Track.sweep(edit self, index: Int, ahead: Int, slips: [Slip]) -> List<Cells> {
+  require slips.all(slip => slip.shift_number() < @layout.shifts_per_read())
+
+  spec before = old self
+
   // The offset is only changed at the end, so slips that cancel out can't overflow it.
-  var readings = List.filled(@layout.heads, @view(index, 0)), moved = 0
+  var readings = List.filled(@layout.heads, @view(index, ahead)), moved = 0
   in_order = slips.sorted_by(slip => slip.shift_number())
   for done, slip in in_order {
     invariant every head, reading in readings {
@@ -141,7 +185,7 @@ pub fn Track.sense(edit self, index: Int, slips: [Slip] = []) -> List<Cells> {
     }
 
     moved += slip.distance()
-    slipped = @view(index, moved)
+    slipped = @view(index, ahead + moved)
     for head, edit reading in readings {
       invariant every i in 0..head {
         before.is_reading(readings[i], index, in_order[..done + 1], i * @layout.spacing)
@@ -161,14 +205,14 @@ pub fn Track.sense(edit self, index: Int, slips: [Slip] = []) -> List<Cells> {
 
 // Returns what a head would read for this word if the track were `moved` cells farther ahead.
 fn Track.view(self, index: Int, moved: Int) -> Cells {
-  require 0 <= index < @size()
+  require 0 <= index <= @size()  // Homing looks for word 0 even if there are no words.
 
   claim @is_view(result, index, @offset + moved)
   claim never panics
 
   offset = i128(@offset) + moved
   proof slots_are_joined(self, index, offset)
-  if offset == 0 { return @slots[index] }
+  if offset == 0 { return @slot(index) }
   size = @layout.reading_size()
   start = index + Int(offset.floor_div(size))
   missed = Int(offset.floor_mod(size))

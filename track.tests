@@ -2,6 +2,7 @@ import sim
 import tasks
 import ./model
 import ./run_code { DataBits }
+import ./tape { Tape }
 
 type Heads = Int where 2 <= it <= 5
 type Spacing = Int where 2 <= it <= 12
@@ -117,7 +118,11 @@ test "a slip that's waiting is still corrected after a write" {
   expect track.offset == 0
 }
 
-type Call = sense(Int, List<Slip>) | read(Int, List<Slip>) | write(Int)
+type Call =
+  | sense(Int, List<Slip>)
+  | read(Int, List<Slip>)
+  | write(Int)
+  | home(Int, List<List<Slip>>)
 
 // Whether the call panics, on a track of two words that's this far out of line. A read of that
 // track takes 12 shifts.
@@ -130,6 +135,7 @@ fn panics(call: Call, offset: Int) -> Bool {
       :sense(index, slips) => _ = track.sense(index, slips)
       :read(index, slips) => _ = track.read(index, slips) catch _ {}
       :write(index) => track.write(index, 0)
+      :home(reach, slips) => _ = track.home(reach, slips) catch _ {}
     }
 
     false
@@ -392,4 +398,129 @@ test "every three slips in a row are mended, in any short word between any other
       expect_good_reads(edit track, index, stored, 3)
     }
   }
+}
+
+test "homing brings back a track that's a whole word out" {
+  var track = track_with_two_words()
+  track.shift(70)
+  expect track.read(7).data == 48879
+  expect track.home(70).correction == -70
+  expect track.read(7) == Mended { data: 12648430, correction: 0 }
+}
+
+test "a track and a separate tape are homed alike, even if every word holds 0" {
+  var track = Track.new(Layout.new(64, 6, 2, 6), 100), data = List.filled(100, u64(0))
+  (data[7], data[8]) = each((u64(12648430), u64(48879)), (u64(0), u64(0)))
+  for index, number in data { track.write(index, number) }
+  (start, reach, most_passes) = each((70, 70, 7), (-70, 70, 7), (0, 0, 5))
+  track.shift(start)
+  homed = track.home(reach)
+  expect homed.correction == -start and homed.passes <= most_passes
+  expect track.offset == 0 and not track.is_lost
+
+  var tape = Tape.new(track.layout, data, start)
+  homing = tape.home(track.layout, reach)
+  expect homing.status == :succeeded and tape.offset == 0
+  expect Homed { correction: homing.correction, passes: homing.passes } == homed
+}
+
+test "a failed homing leaves the track where it was and lost, until one succeeds" {
+  var track = track_with_two_words()
+  start = each(1_000_000, -1_000_000, 700)
+  track.shift(start)
+  expect track.home(100) fails HomingFailed { .. }
+  expect track.offset == start and track.is_lost
+  expect track.home(1_000_000).correction == -start
+  expect track.offset == 0 and not track.is_lost
+}
+
+test "a track with no words can't be homed" {
+  var track = Track.new(Layout.new(64, 6, 2, 6), 0)
+  start = each(0, 70)
+  track.shift(start)
+  expect track.home(each(0..=140)) fails HomingFailed { .. }
+  expect track.offset == start and track.is_lost
+}
+
+test "a homing's moves don't overflow the offset" {
+  var track = track_with_two_words()
+  start = each(Int.min_value(), Int.max_value())
+  track.shift(start)
+  expect track.home(100) fails HomingFailed { .. }
+  expect track.offset == start
+}
+
+test "the longest reach is allowed" {
+  var track = track_with_two_words()
+  track.shift(1 << 56)
+  expect track.home(1 << 56).correction == -(1 << 56)
+}
+
+test "a reach that's out of range panics" {
+  reach = each(Int.min_value(), -1, 0, (1 << 56) + 1, Int.max_value())
+  expect panics(Call.home(reach, []), offset: 0) == (reach != 0)
+}
+
+test "a homing's shift numbers have to be in range, except in leftovers" {
+  (pass, shift) = (each(0..4), each(11, 12))
+  var slips = List.filled(4, List<Slip>())
+  slips[pass].push(:repeat(shift))
+
+  // This homing takes two passes.
+  expect panics(Call.home(0, slips), offset: 0) == (pass < 2 and shift == 12)
+}
+
+test "short words are homed within reach, with any one slip made in every pass" {
+  var track = Track.new(Layout.new(3, 2, 2, 2), each(1, 3))
+  data = u64(each(0..8))
+  for index in 0..track.size() { track.write(index, data) }
+  for start in -40..=40 {
+    for shift in 0..track.layout.shifts_per_read() {
+      for (slip, extra) in [(Slip.skip(shift), 1), (Slip.repeat(shift), -1)] {
+        track.shift(start - track.offset)
+        slips: List<List<Slip>> = List.filled(20, [slip])
+        homed = track.home(10, slips) catch failed {
+          expect start.abs() > 10 and failed.passes <= 7
+          expect track.offset == start + failed.passes * extra
+          continue
+        }
+
+        expect track.offset.abs() <= 1 and homed.passes <= 7
+        expect track.offset == start + homed.passes * extra + homed.correction
+      }
+    }
+  }
+}
+
+type Passes = List<Faults> where it.size <= 12
+type Numbers = List<u64> where it.size <= 4
+
+test "with any slips, a track is homed just as a separate tape is" (
+  data_bits: DataBits,
+  heads: Heads,
+  spacing: Spacing,
+  numbers: Numbers,
+  start: i8,
+  reach: u8,
+  passes: Passes,
+) {
+  layout = Layout.new(data_bits, spacing, heads, spacing)
+  data = numbers.map(number => model.fit(number, data_bits))
+  drawn = passes.map(faults => slips_and_faults(layout, faults))
+  var tape = Tape.new(layout, data, start)
+  homing = tape.home(layout, reach, drawn.map(pair => pair.1))
+  expect homing.passes <= 5 + 2 * Int(reach) / layout.word_size()
+
+  var track = Track.new(layout, data.size)
+  for index, number in data { track.write(index, number) }
+  track.shift(start)
+  homed = track.home(reach, drawn.map(pair => pair.0)) catch failed {
+    Homed { correction: 0, passes: failed.passes }
+  }
+
+  expect homed == Homed { correction: homing.correction, passes: homing.passes }
+  expect track.offset == tape.offset and track.is_lost == (homing.status == :failed)
+
+  track.shift(-track.offset)
+  for index, number in data { expect track.read(index).data == number }
 }
