@@ -17,7 +17,9 @@ pub type HomingStatus = homing.HomingStatus
 pub type Layout = layout.Layout
 pub type Mended = layout.Mended
 pub type ReadError = layout.ReadError
+pub type Recovered = track.Recovered
 pub type SetupError = layout.SetupError
 pub type Slip = track.Slip
+pub type StillLost = track.StillLost
 pub type TooWide = layout.TooWide
 pub type Track = track.Track

@@ -1,14 +1,22 @@
 // A simulator of a user's own. It moves the model's tape a cell at a time, and shows the package
 // nothing but the readings.
 
+import ./cells { Cells }
 import ./homing { Homing }
-import ./layout { Layout }
+import ./layout { Layout, Mended }
 import ./model { Fault }
 
-pub data Tape { cells: List<Bool>, offset: Int }
+pub data Tape { cells: List<Bool>, offset: Int, is_lost: Bool = false }
 
 pub fn Tape.new(layout: Layout, data: [u64], offset: Int) -> Tape {
   Tape { cells: model.tape(data.map(number => layout.encode(number)), layout.word_size()), offset }
+}
+
+fn Tape.pass(edit self, layout: Layout, index: Int, faults: [Fault]) -> List<Cells> {
+  size = layout.word_size() + 3
+  start = index * size + @offset
+  @offset += faults.sum(fault => fault.extra)
+  model.sweep(@cells, start, size, layout.heads, layout.spacing, faults)
 }
 
 // Homes the tape as README.md says to, with a list of faults for each pass.
@@ -16,10 +24,47 @@ pub fn Tape.home(edit self, layout: Layout, reach: Int, faults: [List<Fault>] = 
   var homing = Homing.new(layout, reach)
   loop {
     @offset += homing.next_move
-    if homing.status != :needs_pass { return homing }
-    own: List<Fault> = faults.get(homing.passes) else []
-    size = layout.word_size() + 3
-    homing.see(model.sweep(@cells, @offset, size, layout.heads, layout.spacing, own))
-    @offset += own.sum(fault => fault.extra)
+    if homing.status != :needs_pass { break }
+    homing.see(@pass(layout, 0, faults.get(homing.passes) else []))
   }
+
+  @is_lost = homing.status == :failed
+  homing
+}
+
+// What a recovering read did. It has no data if it failed.
+pub data Outcome { data: u64? = none, correction: Int = 0, passes: Int = 0, homings: Int = 0 }
+
+pub fn Tape.read_recovering(
+  edit self,
+  layout: Layout,
+  index: Int,
+  reach: Int,
+  max_homings: Int,
+  faults: [List<Fault>],
+) -> Outcome {
+  var outcome = Outcome {}
+  while outcome.data is none and (not @is_lost or outcome.homings < max_homings) {
+    unused = faults.last_items(max(faults.size - outcome.passes, 0))
+    if @is_lost {
+      homing = @home(layout, reach, unused)
+      outcome.correction += homing.correction
+      outcome.passes += homing.passes
+      outcome.homings += 1
+    } else {
+      outcome.passes += 1
+      Mended { data, correction } = layout.mend(
+        @pass(layout, index, unused.first() else [])
+      ) catch _ {
+        @is_lost = true
+        continue
+      }
+
+      @offset += correction
+      outcome.correction += correction
+      outcome.data = data
+    }
+  }
+
+  outcome
 }

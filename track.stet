@@ -33,6 +33,22 @@ HomingFailed is Shown {
   fn text(self) -> Text { "homing didn't find the track's first word within its reach" }
 }
 
+pub data Recovered {
+  data: u64,
+  // The sum of the corrections of its homings and its read.
+  correction: Int,
+  // These include the reads that were refused and the homings that failed.
+  passes: Int,
+  homings: Int,
+}
+
+// A recovering read had no homing left. Those that succeeded moved the track by `correction`.
+pub data StillLost { correction: Int, passes: Int }
+
+StillLost is Shown {
+  fn text(self) -> Text { "the track is lost, and no homing is left" }
+}
+
 pub type Track {
   pub readonly layout: Layout,
   slots: List<Cells>,
@@ -164,6 +180,41 @@ pub fn Track.home(edit self, reach: Int, slips: [List<Slip>] = []) -> Homed fail
   @is_lost = homing.status == :failed
   if @is_lost { fail HomingFailed { passes: homing.passes } }
   Homed { correction: homing.correction, passes: homing.passes }
+}
+
+// Reads a word, but first homes the track whenever it's lost, up to `max_homings` times. `slips`
+// has a list for each pass, in order, whether that's a read's or a homing's.
+pub fn Track.read_recovering(
+  edit self,
+  index: Int,
+  reach: Int,
+  max_homings: Int,
+  slips: [List<Slip>] = [],
+) -> Recovered fails StillLost {
+  require 0 <= index < @size()
+  require 0 <= reach <= max_reach
+  require max_homings >= 0
+
+  var correction = 0, passes = 0, homings = 0
+  loop {
+    if not @is_lost {
+      attempt: Mended? = @read(index, slips_in_pass(slips, passes)) catch _ { none }
+      passes += 1
+      if attempt is some(mended) {
+        correction += mended.correction
+        return Recovered { data: mended.data, correction, passes, homings }
+      }
+    }
+
+    if homings == max_homings { fail StillLost { correction, passes } }
+    homings += 1
+    homed = @home(reach, slips[min(passes, slips.size)..]) catch failed {
+      Homed { correction: 0, passes: failed.passes }
+    }
+
+    correction += homed.correction
+    passes += homed.passes
+  }
 }
 
 fn slips_in_pass(slips: [List<Slip>], pass: Int) -> [Slip] {

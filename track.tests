@@ -2,7 +2,7 @@ import sim
 import tasks
 import ./model
 import ./run_code { DataBits }
-import ./tape { Tape }
+import ./tape { Outcome, Tape }
 
 type Heads = Int where 2 <= it <= 5
 type Spacing = Int where 2 <= it <= 12
@@ -123,6 +123,7 @@ type Call =
   | read(Int, List<Slip>)
   | write(Int)
   | home(Int, List<List<Slip>>)
+  | recover(Int, Int, Int)
 
 // Whether the call panics, on a track of two words that's this far out of line. A read of that
 // track takes 12 shifts.
@@ -135,6 +136,7 @@ fn panics(call: Call, offset: Int) -> Bool {
       :sense(index, slips) => _ = track.sense(index, slips)
       :read(index, slips) => _ = track.read(index, slips) catch _ {}
       :write(index) => track.write(index, 0)
+      :recover(index, reach, homings) => _ = track.read_recovering(index, reach, homings) catch _ {}
       :home(reach, slips) => _ = track.home(reach, slips) catch _ {}
     }
 
@@ -458,7 +460,7 @@ test "the longest reach is allowed" {
 
 test "a reach that's out of range panics" {
   reach = each(Int.min_value(), -1, 0, (1 << 56) + 1, Int.max_value())
-  expect panics(Call.home(reach, []), offset: 0) == (reach != 0)
+  expect panics(each(Call.home(reach, []), Call.recover(0, reach, 1)), offset: 0) == (reach != 0)
 }
 
 test "a homing's shift numbers have to be in range, except in leftovers" {
@@ -523,4 +525,150 @@ test "with any slips, a track is homed just as a separate tape is" (
 
   track.shift(-track.offset)
   for index, number in data { expect track.read(index).data == number }
+}
+
+test "a recovering read with one slip is a plain read" {
+  var track = track_with_two_words()
+  expect track.read_recovering(7, 100, each(0, 3), [[:skip(30)]])
+    == Recovered { data: 12648430, correction: -1, passes: 1, homings: 0 }
+}
+
+test "a recovering read with two slips homes once, and reads again" {
+  var track = track_with_two_words()
+  (first, second, correction) = each(
+    (Slip.skip(20), Slip.skip(40), -2),
+    (Slip.repeat(20), Slip.repeat(40), 2),
+    (Slip.skip(20), Slip.repeat(40), 0),
+  )
+
+  recovered = track.read_recovering(7, 100, 3, [[first, second]])
+  expect (recovered.data, recovered.correction, recovered.homings) == (12648430, correction, 1)
+  expect track.offset == 0 and not track.is_lost
+}
+
+test "a lost track is homed before a recovering read, even if it's back in line" {
+  var track = track_with_two_words()
+  expect track.read(7, [:skip(20), :skip(40)]) fails :beyond_repair
+  expect track.is_lost and track.offset == 2
+  expect track.read_recovering(7, 100, 0) fails StillLost { correction: 0, passes: 0 }
+  expect track.offset == 2
+  expect track.read(7) == Mended { data: 12648430, correction: -2 }
+  expect track.is_lost
+  track.write(7, 5)
+  expect track.is_lost
+
+  recovered = track.read_recovering(7, 100, 3)
+  expect (recovered.data, recovered.correction, recovered.homings) == (5, 0, 1)
+  expect not track.is_lost
+}
+
+test "a recovering read needs a reach that's long enough" {
+  var track = track_with_two_words()
+  track.shift(1_000_000)
+  expect track.home(100) fails HomingFailed { .. }
+  expect track.read_recovering(7, 100, 3) fails StillLost { correction: 0, .. }
+  expect track.offset == 1_000_000 and track.is_lost
+
+  recovered = track.read_recovering(7, 1_000_000, 3)
+  expect (recovered.data, recovered.correction, recovered.homings) == (12648430, -1_000_000, 1)
+}
+
+test "a failed homing uses one up, and the next may succeed" {
+  // With a reach of 0, homing fails in one pass from two cells ahead. The repeats bring it in line.
+  var track = track_with_two_words()
+  slips: List<List<Slip>> = [[:skip(20), :skip(40)], [:repeat(74), :repeat(75)]]
+  var with_one = copy track
+  expect with_one.read_recovering(7, 0, 1, slips) fails StillLost { correction: 0, passes: 2 }
+  expect track.read_recovering(7, 0, 2, slips)
+    == Recovered { data: 12648430, correction: 0, passes: 5, homings: 2 }
+}
+
+test "a homing's correction stays, though the read after it is refused" {
+  var track = track_with_two_words()
+  slips: List<List<Slip>> = [[:skip(20), :skip(40)], [], [], [:repeat(20), :repeat(40)]]
+  expect track.read_recovering(7, 2, 1, slips) fails StillLost { correction: -2, passes: 4 }
+  expect track.offset == -2 and track.is_lost
+}
+
+test "a failed recovering read says why" {
+  expect "{StillLost { correction: 0, passes: 0 }}" == "the track is lost, and no homing is left"
+}
+
+test "a recovering read's index and count have to be in range, even if it's lost and can't home" {
+  sim.allow_panics(1)
+  (index, homings, is_lost) = (each(-1, 0, 99, 100), each(-1, 0), each(false, true))
+  has_panicked = tasks.isolated(() => {
+    var track = track_with_two_words()
+    if is_lost {
+      _ = track.read(7, [:skip(20), :skip(40)]) catch _ {}
+    }
+
+    _ = track.read_recovering(index, 100, homings) catch _ {}
+    false
+  }) catch tasks.StopReport(_) {
+    true
+  }
+
+  expect has_panicked == (index is -1 | 100 or homings == -1)
+}
+
+type Homings = Int where 0 <= it <= 3
+type Reads = List<(Word, Homings, Passes)> where it.size <= 4
+
+test "with any slips, recovering reads do just what they do on a separate tape" (
+  data_bits: DataBits,
+  spacing: Spacing,
+  numbers: [u64; 3],
+  start: i8,
+  reach: u8,
+  reads: Reads,
+) {
+  layout = Layout.new(data_bits, spacing, 2, spacing)
+  data = numbers.map(number => model.fit(number, data_bits))
+  var tape = Tape.new(layout, data, start), track = Track.new(layout, 3)
+  for index, number in data { track.write(index, number) }
+  track.shift(start)
+  for (index, max_homings, passes) in reads {
+    drawn = passes.map(faults => slips_and_faults(layout, faults))
+    expected = tape.read_recovering(layout, index, reach, max_homings, drawn.map(pair => pair.1))
+    outcome = {
+      got = track.read_recovering(index, reach, max_homings, drawn.map(pair => pair.0))
+      Outcome {
+        data: got.data,
+        correction: got.correction,
+        passes: got.passes,
+        homings: got.homings,
+      }
+    } catch lost {
+      Outcome { correction: lost.correction, passes: lost.passes, homings: max_homings }
+    }
+
+    expect outcome == expected
+    expect (track.offset, track.is_lost) == (tape.offset, tape.is_lost)
+  }
+}
+
+test "a lost track within reach gives what was stored, with one slip in each pass" (
+  data_bits: DataBits,
+  spacing: Spacing,
+  numbers: [u64; 3],
+  index: Word,
+  start: i8,
+  drawn: List<(Bool, When)>,
+) {
+  var track = Track.new(Layout.new(data_bits, spacing, 2, spacing), 3)
+  for other, number in numbers { track.write(other, model.fit(number, data_bits)) }
+  track.shift(1000)
+  expect track.read(0) fails :beyond_repair
+  track.shift(Int(start) - 1000)
+
+  var slips = List<List<Slip>>()
+  for (is_skip, when) in drawn {
+    shift = shift_at(track.layout, when)
+    slips.push([if is_skip { :skip(shift) } else { :repeat(shift) }])
+  }
+
+  recovered = track.read_recovering(index, Int(start).abs(), 1, slips)
+  expect recovered.data == model.fit(numbers[index], data_bits)
+  expect track.offset.abs() <= 1 and not track.is_lost
 }
