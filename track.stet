@@ -172,7 +172,12 @@ pub fn Track.home(edit self, reach: Int, slips: [List<Slip>] = []) -> Homed fail
   // The moves are only added to the offset at the end, so those that are undone can't overflow it.
   var homing = Homing.new(@layout, reach)
   while homing.status == :needs_pass {
-    readings = @sweep(0, homing.correction, slips_in_pass(slips, homing.passes))
+    own = slips_in_pass(slips, homing.passes)
+    if own.any(slip => slip.shift_number() >= @layout.shifts_per_read()) {
+      panic("a slip's shift number has to be below shifts_per_read()")
+    }
+
+    readings = @sweep(0, homing.correction, own)
     homing.see(readings) catch _ { panic("a pass gives one reading for each head") }
   }
 
@@ -223,8 +228,6 @@ fn slips_in_pass(slips: [List<Slip>], pass: Int) -> [Slip] {
 
 // Makes a pass that begins `ahead` cells past this word. Only its slips are added to the offset.
 inline fn Track.sweep(edit self, index: Int, ahead: Int, slips: [Slip]) -> List<Cells> {
-  require slips.all(slip => slip.shift_number() < @layout.shifts_per_read())
-
   spec before = old self
 
   // The offset is only changed at the end, so slips that cancel out can't overflow it.
