@@ -158,7 +158,7 @@ pub fn Track.sense(edit self, index: Int, slips: [Slip] = []) -> List<Cells> {
   claim @is_moved(before, drift(slips, Int.max_value())) and @is_lost == before.is_lost
   claim result.size == @layout.heads
   claim every head, reading in result {
-    before.is_reading(reading, index, slips, head * @layout.spacing)
+    before.is_reading(reading, index, 0, slips, head * @layout.spacing)
   }
 
   @sweep(index, 0, slips)
@@ -228,26 +228,43 @@ fn slips_in_pass(slips: [List<Slip>], pass: Int) -> [Slip] {
 
 // Makes a pass that begins `ahead` cells past this word. Only its slips are added to the offset.
 inline fn Track.sweep(edit self, index: Int, ahead: Int, slips: [Slip]) -> List<Cells> {
+  require 0 <= index <= @size()
+
   spec before = old self
+
+  claim @is_moved(before, drift(slips, Int.max_value())) and @is_lost == before.is_lost
+  claim result.size == @layout.heads
+  claim every head, reading in result {
+    before.is_reading(reading, index, ahead, slips, head * @layout.spacing)
+  }
 
   // The offset is only changed at the end, so slips that cancel out can't overflow it.
   var readings = List.filled(@layout.heads, @view(index, ahead)), moved = 0
   in_order = slips.sorted_by(slip => slip.shift_number())
   for done, slip in in_order {
     invariant every head, reading in readings {
-      before.is_reading(reading, index, in_order[..done], head * @layout.spacing)
+      before.is_reading(reading, index, ahead, in_order[..done], head * @layout.spacing)
     }
 
     moved += slip.distance()
     slipped = @view(index, ahead + moved)
     for head, edit reading in readings {
       invariant every i in 0..head {
-        before.is_reading(readings[i], index, in_order[..done + 1], i * @layout.spacing)
+        before.is_reading(readings[i], index, ahead, in_order[..done + 1], i * @layout.spacing)
       }
 
       // A slip may come before this head's first sample, or after its last.
       taken = (slip.shift_number() - head * @layout.spacing).clamp(0, @layout.reading_size())
-      proof slip_is_spliced(before, index, in_order, done, reading, slipped, head * @layout.spacing)
+      proof slip_is_spliced(
+        before,
+        index,
+        ahead,
+        in_order,
+        done,
+        reading,
+        slipped,
+        head * @layout.spacing,
+      )
       reading = cells.splice(reading, slipped, taken)
     }
   }
@@ -320,11 +337,20 @@ pub spec fn Slip.drift(self, shift: Int) -> Int {
   }
 }
 
-// Whether this is what a head reads of a word, if it takes its first sample after shift `delay`.
-pub spec fn Track.is_reading(self, reading: Cells, index: Int, slips: [Slip], delay: Int) -> Bool {
+// Whether this is what a head reads from `ahead` cells past a word, if it takes its first sample
+// after shift `delay`.
+pub spec fn Track.is_reading(
+  self,
+  reading: Cells,
+  index: Int,
+  ahead: Int,
+  slips: [Slip],
+  delay: Int,
+) -> Bool {
   every i in 0..128 {
     is_set(reading, i)
-      == (i < @layout.word_size() + 3 and @cell(index, i + @offset + drift(slips, delay + i)))
+      == (i < @layout.word_size() + 3
+        and @cell(index, i + @offset + ahead + drift(slips, delay + i)))
   }
 }
 

@@ -82,6 +82,7 @@ proof fn all_have_slipped(slips: [Slip], shift: Int) {
 proof fn slip_is_spliced(
   track: Track,
   index: Int,
+  ahead: Int,
   slips: [Slip],
   done: Int,
   reading: Cells,
@@ -94,10 +95,10 @@ proof fn slip_is_spliced(
 
   require 0 <= done < slips.size
   require every i in 0..done { slips[i].shift_number() <= slips[done].shift_number() }
-  require track.is_reading(reading, index, slips[..done], delay)
-  require track.is_view(slipped, index, track.offset + drift(so_far, Int.max_value()))
+  require track.is_reading(reading, index, ahead, slips[..done], delay)
+  require track.is_view(slipped, index, track.offset + ahead + drift(so_far, Int.max_value()))
 
-  claim track.is_reading(cells.splice(reading, slipped, taken), index, so_far, delay)
+  claim track.is_reading(cells.splice(reading, slipped, taken), index, ahead, so_far, delay)
 
   cells.spliced_cells(reading, slipped, taken)
   prove every i in 0..size {
@@ -135,7 +136,7 @@ proof fn read_is_mended(track: Track, index: Int, slips: [Slip], readings: [Cell
   require track.offset.abs() <= 1, slips.size <= 1, track.is_in_range(index, slips)
   require readings.size == layout.heads <= 1 << 48
   require every head, reading in readings {
-    track.is_reading(reading, index, slips, head * layout.spacing)
+    track.is_reading(reading, index, 0, slips, head * layout.spacing)
   }
 
   claim -1 <= extra <= 1 and every slip in slips { extra == slip.drift(Int.max_value()) }
