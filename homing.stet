@@ -30,10 +30,20 @@ pub type Homing {
   pub readonly correction: Int,
   pub readonly passes: Int = 0,
 }
+  claim 0 <= @passes <= 3 + 2 * @reach / @word_size and @heads >= 2
+  claim if @status == :failed { @correction == 0 }
+  claim if @status == :needs_pass {
+    @passes < 3 + 2 * @reach / @word_size
+      and @correction == @passes * (@word_size + 1) - (@reach + @word_size + 3)
+  }
 
 // Begins to home a track that's at most `reach` cells out of line, either way.
 pub fn Homing.new(layout: Layout, reach: Int) -> Homing {
   require 0 <= reach <= max_reach
+
+  claim never panics
+  claim result.is_for(layout, reach) and result.status == :needs_pass and result.passes == 0
+  claim result.correction == result.next_move
 
   back = -(reach + layout.reading_size())
   Homing {
@@ -50,11 +60,19 @@ pub fn Homing.new(layout: Layout, reach: Int) -> Homing {
 pub fn Homing.see(edit self, readings: [Cells]) fails ReadError {
   require @status == :needs_pass
 
+  claim never panics
+  claim (fails :wrong_number_of_readings) == (readings.size != @heads)
+  claim succeeds == (readings.size == @heads)
+  claim if fails { identical(self, old self) }
+  claim if succeeds {
+    @passes == old @passes + 1 and @correction == old @correction + @next_move
+  }
+
   if readings.size != @heads { fail :wrong_number_of_readings }
   blanks = readings[0].bit_or(readings[@heads - 1]).trailing_zeros()
   is_blank = blanks >= @word_size + 3
   @passes += 1
-  if is_blank and @passes < @max_passes() {
+  if is_blank and @passes < max_passes(@reach, @word_size) {
     // After a skip, a longer step could bring the start mark to the first sample, where a second
     // skip would hide it from every head.
     @next_move = @word_size + 1
@@ -71,4 +89,8 @@ pub fn Homing.see(edit self, readings: [Cells]) fails ReadError {
 
 // This many reach the start mark from the far end of the reach, even if each loses a cell to a
 // repeat.
-fn Homing.max_passes(self) -> Int { 3 + 2 * @reach / @word_size }
+fn max_passes(reach: Size, word_size: WordSize) -> Int { 3 + 2 * reach / word_size }
+
+pub spec fn Homing.is_for(self, layout: Layout, reach: Int) -> Bool {
+  @word_size == layout.word_size() and @heads == layout.heads and @reach == reach
+}

@@ -5,7 +5,7 @@
 // long as the slot should be under it. So shift t of a read should bring cell t - h * spacing to
 // head h.
 
-part proofs/track
+part proofs/track, proofs/homing
 
 import u128
 import ./cells { Cells, is_set }
@@ -169,15 +169,49 @@ pub fn Track.sense(edit self, index: Int, slips: [Slip] = []) -> List<Cells> {
 pub fn Track.home(edit self, reach: Int, slips: [List<Slip>] = []) -> Homed fails HomingFailed {
   require 0 <= reach <= max_reach
 
+  spec before = old self
+  spec passes = if succeeds {
+    result.passes
+  } else if fails HomingFailed { passes: count } {
+    count
+  } else {
+    0
+  }
+
+  claim 0 <= reach <= 1 << 56  // No other call returns or fails.
+  claim terminates
+  claim @is_lost == fails
+  claim 1 <= passes <= 3 + 2 * reach / @layout.word_size()
+  claim @is_moved(before, total_drift(slips, passes) + if succeeds { result.correction } else { 0 })
+
+  claim if @size() == 0 { fails }
+  claim if slip_once_each(slips, 0) and @size() > 0 and before.offset.abs() <= reach { succeeds }
+
+  // However far out it began, only a slip in its last pass can leave it out of line.
+  claim if slip_once_each(slips, 0) and succeeds {
+    @offset.abs() <= if result.passes <= slips.size { slips[result.passes - 1].size } else { 0 }
+  }
+
   // The moves are only added to the offset at the end, so those that are undone can't overflow it.
   var homing = Homing.new(@layout, reach)
   while homing.status == :needs_pass {
+    invariant homing.is_for(@layout, reach) and (homing.passes > 0 or homing.status == :needs_pass)
+    invariant @is_moved(before, total_drift(slips, homing.passes))
+    invariant @size() > 0 or homing.status != :succeeded
+    invariant if slip_once_each(slips, 0) and @size() > 0 {
+      @is_on_course(homing, before.offset, reach, slips)
+    }
+
+    decreases 3 + 2 * reach / @layout.word_size() - homing.passes
+
     own = slips_in_pass(slips, homing.passes)
     if own.any(slip => slip.shift_number() >= @layout.shifts_per_read()) {
       panic("a slip's shift number has to be below shifts_per_read()")
     }
 
+    spec earlier = self
     readings = @sweep(0, homing.correction, own)
+    proof first_mark_is_seen(earlier, homing.correction, own, readings)
     homing.see(readings) catch _ { panic("a pass gives one reading for each head") }
   }
 
@@ -329,6 +363,18 @@ pub spec fn Track.cell(self, index: Int, place: Int) -> Bool {
 
 // How far the slips have put the track ahead, by the end of this shift.
 pub spec fn drift(slips: [Slip], shift: Int) -> Int { slips.sum(slip => slip.drift(shift)) }
+
+// How far the slips of the first passes put the track ahead.
+pub spec fn total_drift(slips: [List<Slip>], passes: Int) -> Int {
+  if passes <= 0 { return 0 }
+  total_drift(slips, passes - 1)
+    + if passes <= slips.size { drift(slips[passes - 1], Int.max_value()) } else { 0 }
+}
+
+// Whether every pass from this one on has one slip or none.
+pub spec fn slip_once_each(slips: [List<Slip>], from: Int) -> Bool {
+  every pass, own in slips { pass < from or own.size <= 1 }
+}
 
 pub spec fn Slip.drift(self, shift: Int) -> Int {
   match self {

@@ -137,3 +137,13 @@ proof fn greater_half(lower: u64, upper: u64, place: Int) {
   require lower < upper, 0 <= place < 64, (lower ^ upper).bit_width() == place + 1
   claim (upper >> place) & 1 == 1 by bits
 }
+
+pub proof fn first_cell_of_either(a: Cells, b: Cells) {
+  spec at = a.bit_or(b).trailing_zeros()
+
+  claim every i in 0..128 {
+    if i < at { not is_set(a, i) and not is_set(b, i) }
+  } by bits
+
+  claim at == 128 or (0 <= at < 128 and (is_set(a, at) or is_set(b, at))) by bits
+}
