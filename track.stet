@@ -234,8 +234,65 @@ pub fn Track.read_recovering(
   require 0 <= reach <= max_reach
   require max_homings >= 0
 
+  spec before = old self
+
+  // A first homing would begin at this pass. From there on, this is within the guarantee.
+  spec first = if before.is_lost { 0 } else { 1 }
+  spec can_recover = max_homings > 0
+    and (before.offset + total_drift(slips, first)).abs() <= reach
+    and slip_once_each(slips, first)
+
+  claim 0 <= index < @size() and 0 <= reach <= 1 << 56 and max_homings >= 0  // No other call ends.
+  claim terminates
+  claim @is_lost == fails
+  claim if succeeds {
+    @is_moved(before, total_drift(slips, result.passes) + result.correction)
+  }
+
+  claim if fails StillLost { correction: sum, passes: count } {
+    @is_moved(before, total_drift(slips, count) + sum)
+  }
+
+  claim Track.home.calls.size == if succeeds { result.homings } else { max_homings }
+  claim if succeeds { Int(before.is_lost) <= result.homings <= max_homings }
+
+  // Its data comes from a plain read, and it makes none while the track is lost.
+  claim before Track.read(_, word, _) { word == index }
+  claim before Track.read(track) { not track.is_lost }
+  claim if succeeds {
+    last Track.read returned mended and mended.data == result.data
+  }
+
+  claim if can_recover { succeeds and result.homings <= 1 }
+  claim if can_recover and succeeds and result.homings > 0 {
+    before.stored(index) == result.data and @offset.abs() <= 1
+  }
+
+  claim if not before.is_lost
+      and before.offset.abs() <= 1
+      and (slips.size == 0 or slips[0].size <= 1) {
+    succeeds
+      and before.stored(index) == result.data
+      and result.passes == 1
+      and result.homings == 0
+      and @offset.abs() <= 1
+  }
+
   var correction = 0, passes = 0, homings = 0
   loop {
+    invariant 0 <= homings <= max_homings and passes >= 0 and Track.home.calls.size == homings
+    invariant @is_moved(before, total_drift(slips, passes) + correction)
+    invariant homings > 0 or (passes == 0 and correction == 0 and @is_lost == before.is_lost)
+    invariant if homings > 0 and can_recover {
+      homings == 1 and passes >= first and not @is_lost and @offset.abs() <= 1
+    }
+
+    invariant if homings > 0 {
+      before.is_lost or before.offset.abs() > 1 or (slips.size > 0 and slips[0].size > 1)
+    }
+
+    decreases max_homings - homings
+
     if not @is_lost {
       attempt: Mended? = @read(index, slips_in_pass(slips, passes)) catch _ { none }
       passes += 1
@@ -251,6 +308,7 @@ pub fn Track.read_recovering(
       Homed { correction: 0, passes: failed.passes }
     }
 
+    proof drifts_add_up(slips, passes, homed.passes)
     correction += homed.correction
     passes += homed.passes
   }

@@ -115,3 +115,13 @@ proof fn first_mark_is_seen(track: Track, ahead: Int, slips: [Slip], readings: [
     }
   }
 }
+
+proof fn drifts_add_up(slips: [List<Slip>], done: Int, more: Int) {
+  require done >= 0, more >= 0
+  decreases more
+
+  claim total_drift(slips, done + more)
+    == total_drift(slips, done) + total_drift(slips[min(done, slips.size)..], more)
+
+  if more > 0 { drifts_add_up(slips, done, more - 1) }
+}
