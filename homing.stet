@@ -31,6 +31,7 @@ pub type Homing {
   pub readonly passes: Int = 0,
 }
   claim 0 <= @passes <= 3 + 2 * @reach / @word_size and @heads >= 2
+  claim @correction.abs() <= 1 << 60
   claim if @status == :failed { @correction == 0 }
   claim if @status == :needs_pass {
     @passes < 3 + 2 * @reach / @word_size

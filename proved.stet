@@ -3,7 +3,7 @@
 import ./cells { Cells }
 import ./layout { Layout, Mended, slip_is_mended }
 import ./repair { Pass }
-import ./track { Slip, Track, drift }
+import ./track { Homed, Recovered, Slip, Track, drift }
 
 pub type Use = write(Int, u64) | read(Int) | read_with_slip(Int, Slip)
 
@@ -115,4 +115,40 @@ pub fn mend_one_slip(
 
   proof slip_is_mended(layout, pass, data, readings, shift)
   layout.mend(readings)
+}
+
+// With at most one slip in each pass, homing within its reach doesn't fail or panic, and ends at
+// most one cell out of line.
+pub fn home_within_reach(edit track: Track, reach: Int, slips: [List<Slip>]) -> Homed {
+  proved require track.size() > 0 and track.offset.abs() <= reach <= 1 << 56
+  proved require are_single_slips(slips, track.layout)
+
+  claim succeeds and track.offset.abs() <= 1 and not track.is_lost
+  claim never panics
+
+  track.home(reach, slips)
+}
+
+// Nor does a recovering read of a lost track, which returns what was stored.
+pub fn recover_within_reach(
+  edit track: Track,
+  index: Int,
+  reach: Int,
+  max_homings: Int,
+  slips: [List<Slip>],
+) -> Recovered {
+  proved require track.is_lost and track.offset.abs() <= reach <= 1 << 56
+  proved require 0 <= index < track.size() and max_homings > 0
+  proved require are_single_slips(slips, track.layout)
+
+  claim succeeds and (old track).stored(index) == result.data
+  claim never panics
+
+  track.read_recovering(index, reach, max_homings, slips)
+}
+
+pub spec fn are_single_slips(slips: [List<Slip>], layout: Layout) -> Bool {
+  every own in slips {
+    own.size <= 1 and every slip in own { is_shift_of_a_read(slip, layout) }
+  }
 }

@@ -184,6 +184,7 @@ pub fn Track.home(edit self, reach: Int, slips: [List<Slip>] = []) -> Homed fail
   claim 1 <= passes <= 3 + 2 * reach / @layout.word_size()
   claim @is_moved(before, total_drift(slips, passes) + if succeeds { result.correction } else { 0 })
 
+  claim if succeeds { result.correction.abs() <= 1 << 60 }  // So adding to it can't overflow.
   claim if @size() == 0 { fails }
   claim if slip_once_each(slips, 0) and @size() > 0 and before.offset.abs() <= reach { succeeds }
 
@@ -291,6 +292,7 @@ pub fn Track.read_recovering(
       before.is_lost or before.offset.abs() > 1 or (slips.size > 0 and slips[0].size > 1)
     }
 
+    invariant homings > 1 or correction.abs() <= 1 << 60
     decreases max_homings - homings
 
     if not @is_lost {
