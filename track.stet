@@ -170,19 +170,24 @@ pub fn Track.home(edit self, reach: Int, slips: [List<Slip>] = []) -> Homed fail
   require 0 <= reach <= max_reach
 
   spec before = old self
-  spec passes = if succeeds {
-    result.passes
-  } else if fails HomingFailed { passes: count } {
-    count
-  } else {
-    0
-  }
+  spec most_passes = 3 + 2 * reach / before.layout.word_size()
 
   claim 0 <= reach <= 1 << 56  // No other call returns or fails.
   claim terminates
   claim @is_lost == fails
-  claim 1 <= passes <= 3 + 2 * reach / @layout.word_size()
-  claim @is_moved(before, total_drift(slips, passes) + if succeeds { result.correction } else { 0 })
+  claim if succeeds {
+    1 <= result.passes <= most_passes
+      and @is_moved(before, total_drift(slips, result.passes) + result.correction)
+  }
+
+  claim if fails HomingFailed { passes } {
+    1 <= passes <= most_passes and @is_moved(before, total_drift(slips, passes))
+  }
+
+  // It counts every pass, and the Homing is shown nothing but what the heads saw in the latest.
+  claim if succeeds { Track.sweep.calls.size == result.passes }
+  claim if fails HomingFailed { passes } { Track.sweep.calls.size == passes }
+  claim before Homing.see(_, seen) { last Track.sweep returned seen }
 
   claim if succeeds { result.correction.abs() <= 1 << 60 }  // So adding to it can't overflow.
   claim if @size() == 0 { fails }
@@ -198,12 +203,13 @@ pub fn Track.home(edit self, reach: Int, slips: [List<Slip>] = []) -> Homed fail
   while homing.status == :needs_pass {
     invariant homing.is_for(@layout, reach) and (homing.passes > 0 or homing.status == :needs_pass)
     invariant @is_moved(before, total_drift(slips, homing.passes))
+    invariant Track.sweep.calls.size == homing.passes
     invariant @size() > 0 or homing.status != :succeeded
     invariant if slip_once_each(slips, 0) and @size() > 0 {
       @is_on_course(homing, before.offset, reach, slips)
     }
 
-    decreases 3 + 2 * reach / @layout.word_size() - homing.passes
+    decreases most_passes - homing.passes
 
     own = slips_in_pass(slips, homing.passes)
     if own.any(slip => slip.shift_number() >= @layout.shifts_per_read()) {
