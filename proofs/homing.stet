@@ -30,7 +30,6 @@ proof fn ends_are_blank(track: Track) {
     if track.cell(0, place) { track.slots.size > 0 and 1 <= place <= track.last_mark() }
   } by {
     slot_holds_its_word(track, place.floor_div(track.layout.word_size() + 3))
-    cells.outside_is_blank(track.word(place.floor_div(track.layout.word_size() + 3)))
   }
 }
 
