@@ -123,7 +123,7 @@ type Call =
   | read(Int, List<Slip>)
   | write(Int)
   | home(Int, List<List<Slip>>)
-  | recover(Int, Int, Int)
+  | recover(Int, List<List<Slip>>)
 
 // Whether the call panics, on a track of two words that's this far out of line. A read of that
 // track takes 12 shifts.
@@ -136,7 +136,7 @@ fn panics(call: Call, offset: Int) -> Bool {
       :sense(index, slips) => _ = track.sense(index, slips)
       :read(index, slips) => _ = track.read(index, slips) catch _ {}
       :write(index) => track.write(index, 0)
-      :recover(index, reach, homings) => _ = track.read_recovering(index, reach, homings) catch _ {}
+      :recover(reach, slips) => _ = track.read_recovering(0, reach, 1, slips) catch _ {}
       :home(reach, slips) => _ = track.home(reach, slips) catch _ {}
     }
 
@@ -460,7 +460,7 @@ test "the longest reach is allowed" {
 
 test "a reach that's out of range panics" {
   reach = each(Int.min_value(), -1, 0, (1 << 56) + 1, Int.max_value())
-  expect panics(each(Call.home(reach, []), Call.recover(0, reach, 1)), offset: 0) == (reach != 0)
+  expect panics(each(Call.home(reach, []), Call.recover(reach, [])), offset: 0) == (reach != 0)
 }
 
 test "a homing's shift numbers have to be in range, except in leftovers" {
@@ -610,6 +610,15 @@ test "a recovering read's index and count have to be in range, even if it's lost
   }
 
   expect has_panicked == (index is -1 | 100 or homings == -1)
+}
+
+test "a recovering read's shift numbers have to be in range, except in leftovers" {
+  (pass, shift) = (each(0..6), each(11, 12))
+  var slips = List.filled(6, List<Slip>())
+  slips[pass].push(:repeat(shift))
+
+  // Its first read is refused, its homing takes two passes, and then it reads again.
+  expect panics(Call.recover(20, slips), offset: 20) == (pass < 4 and shift == 12)
 }
 
 type Homings = Int where 0 <= it <= 3
