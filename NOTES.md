@@ -6,9 +6,9 @@ None.
 ## Rules that must always hold
 1. An encoded word never has a run longer than the limit that I chose.
 2. Starting in line, however many reads I make with at most one slip each, in any shift, every one returns exactly what I stored.
-3. Meanwhile no read leaves the track more than one cell out of line, and a read with no slip leaves it in line. Only a slip that comes after every head has read the whole word may wait for the next read to be corrected.
-4. Heads that are too close together to guarantee that are refused when I set the track up, and heads that span the run limit are accepted, up to a span of 2^56 cells. If a refusal suggests a spacing, it's the least that's accepted.
-5. If no such use could have produced the readings, I get a failure and not a guess.
+3. Meanwhile no read leaves the track more than one cell out of line, and a read with no slip leaves it in line. Only a slip that comes after every head that's on has read the whole word may wait for the next read to be corrected.
+4. Heads that are too close together to guarantee that are refused when I set the track up, and heads that span the run limit are accepted, up to a span of 2^56 cells. If a refusal suggests a spacing, it's the least that's accepted. Likewise, a head can't be switched off if the others wouldn't span the run limit.
+5. If no such use could have produced the readings of the heads that are on, I get a failure and not a guess.
 6. A word is no longer than its data, the run limit and the rules for its marks make necessary. With its blanks, it takes at most three cells more than the shortest word with just an end mark and two blanks would. The owner allows four, and prefers fewer.
 7. A repair uses only what the heads saw in one pass, and every reading has the same length.
 8. With at most one slip in each pass, homing within its reach always succeeds, whatever the words hold, if there's at least one. However far out it began, such a homing that succeeds ends at most one cell out of line, and in line if nothing slipped.
@@ -16,6 +16,8 @@ None.
 10. Homing goes only by what the heads saw, never by the simulator's offset or stored data, and changes no word.
 11. Any refused read or failed homing makes the track lost, and only a successful homing ends that. Plain reads answer the same, and as fast, whether it's lost or not.
 12. A recovering read never gives data that it read while the track was lost. On a lost track within reach, with a homing left and at most one slip in each pass from then on, it returns exactly what I stored.
+13. What a head reports once it's off never changes an answer.
+14. Switching a head off changes no word, doesn't move the track, and doesn't change whether it's lost. If it's refused, nothing changes.
 
 ## Other rules
 - Every shift of a pass can slip, and no other can. Writing, moving to a word, a homing's moves and the corrective shift are exact.
@@ -28,3 +30,4 @@ None.
 - Slips that are left over after a call's last pass are ignored, even if their shift numbers are out of range.
 - A recovering read panics on a bad index, reach or count, even if it wouldn't have needed it.
 - A recovering read's count of homings includes those that failed, and its count of passes includes theirs and those of refused reads.
+- If there are several reasons not to switch a head off, the error gives the first of these: there's no such head, there are only two, one is off already, or the others are too close together.
