@@ -11,9 +11,19 @@ pub type Layout {
   pub readonly heads: Int,
   // The distance in cells from each head to the next.
   pub readonly spacing: Size,
+  // The head that has been switched off, if any. Head 0 meets a word first.
+  pub readonly off_head: Int? = none,
+  // The first and last heads that are on.
+  internal readonly leading: Size = 0,
+  internal readonly trailing: Size,
 }
-  // Every Layout can be mended: the first head and the last never slip inside the same run.
-  claim @heads >= 2 and @code.max_run <= (@heads - 1) * @spacing <= max_span
+  claim @heads >= 2 and (@heads - 1) * @spacing <= max_span
+  claim if @off_head is some(head) { 0 <= head < @heads }
+  claim @leading == if @off_head == 0 { 1 } else { 0 }
+  claim @trailing == if @off_head == @heads - 1 { @heads - 2 } else { @heads - 1 }
+
+  // Every Layout can be mended: those two heads never slip inside the same run.
+  claim @leading < @trailing < @heads and @code.max_run <= (@trailing - @leading) * @spacing
 
 // The distance from the first head to the last is a Size, like the length of anything in memory.
 const max_span = 1 << 56
@@ -37,6 +47,23 @@ SetupError is Shown {
   }
 }
 
+pub type SwitchError =
+  | no_such_head
+  | only_two_heads
+  | one_already_off
+  | others_too_close  // The heads that would be left don't span the run limit.
+
+SwitchError is Shown {
+  fn text(self) -> Text {
+    match self {
+      :no_such_head => "there's no head with that number"
+      :only_two_heads => "there are only 2 heads, and it takes both to repair a slip"
+      :one_already_off => "a head is off already, and only one can be"
+      :others_too_close => "the other heads are too close together to repair a slip"
+    }
+  }
+}
+
 pub data TooWide { max_data: u64 }
 
 TooWide is Shown {
@@ -48,7 +75,8 @@ TooWide is Shown {
 pub data Mended {
   data: u64,
   // The shift that puts the track back in line: -1 for a skip and 1 for a repeat. A slip that comes
-  // after every head has read the word may be left out, and is then added to the next correction.
+  // after every head that's on has read the word may be left out, and is then added to the next
+  // correction.
   correction: Int,
 }
 
@@ -77,7 +105,9 @@ pub fn Layout.new(data_bits: Int, max_run: Int, heads: Int, spacing: Int) -> Lay
     result.max_run() == max_run and result.heads == heads and result.spacing == spacing
   }
 
-  claim if succeeds { result.max_data() == (1 << data_bits) - 1 }
+  claim if succeeds {
+    result.max_data() == (1 << data_bits) - 1 and result.off_head is none
+  }
 
   // What an error says is true, and a spacing that it suggests is the least that's accepted.
   claim if fails :data_bits_out_of_range { not 1 <= data_bits <= 64 }
@@ -101,12 +131,26 @@ pub fn Layout.new(data_bits: Int, max_run: Int, heads: Int, spacing: Int) -> Lay
   least = max_run.ceil_div(heads - 1)
   if i128(heads - 1) * max(spacing, least) > max_span { fail :span_too_large }
   if spacing < least { fail :spacing_too_small(least) }
-  Layout { code: RunCode.new(bits, limit), heads, spacing }
+  Layout { code: RunCode.new(bits, limit), heads, spacing, trailing: heads - 1 }
 }
 
 // The conditions that README.md gives for a layout.
 spec fn is_layout(data_bits: Int, max_run: Int, heads: Int, spacing: Int) -> Bool {
   1 <= data_bits <= 64 and heads >= 2 and 2 <= max_run <= (heads - 1) * spacing <= 1 << 56
+}
+
+// Has mending, and any homing that begins later, ignore a head for good. It fails, and changes
+// nothing, unless the others can still repair every slip.
+pub fn Layout.switch_off_head(edit self, head: Int) fails SwitchError {
+  if not 0 <= head < @heads { fail :no_such_head }
+  if @heads == 2 { fail :only_two_heads }
+  if @off_head is not none { fail :one_already_off }
+  leading = if head == 0 { 1 } else { 0 }
+  trailing = if head == @heads - 1 { head - 1 } else { @heads - 1 }
+  if (trailing - leading) * @spacing < @code.max_run { fail :others_too_close }
+  @off_head = head
+  @leading = leading
+  @trailing = trailing
 }
 
 pub fn Layout.max_run(self) -> Int { @code.max_run }
@@ -121,7 +165,7 @@ pub fn Layout.word_size(self) -> Size { @code.word_size }
 // also the distance from one word to the next.
 pub fn Layout.reading_size(self) -> Size { @code.word_size + 3 }
 
-// The number of shifts that it takes for every head to read a word.
+// The number of shifts that it takes for every head to read a word, even one that's off.
 pub fn Layout.shifts_per_read(self) -> Int { @reading_size() + (@heads - 1) * @spacing }
 
 // Returns the word that stores this data, in the first `word_size()` cells.
@@ -160,7 +204,7 @@ pub fn Layout.decode(self, word: Cells) -> u64? {
 // Recovers a word's data from what the heads saw, and says how to put the track back in line. The
 // readings are in the order in which the heads meet the word, and have `reading_size()` cells each.
 // It fails unless some word gives exactly these readings with one slip or none, on a track that
-// began at most one cell out of line.
+// began at most one cell out of line. A head that's off still has a reading, which can be anything.
 pub fn Layout.mend(self, readings: [Cells]) -> Mended fails ReadError {
   claim never panics
   claim never allocates
@@ -169,20 +213,20 @@ pub fn Layout.mend(self, readings: [Cells]) -> Mended fails ReadError {
   claim (fails :wrong_number_of_readings) == (readings.size != @heads)
   claim if succeeds { readings.size == @heads and -2 <= result.correction <= 2 }
 
-  // It never guesses: the answer accounts for every cell that every head read.
+  // It never guesses: the answer accounts for every cell that was read by a head that's on.
   claim if succeeds {
     any pass: Pass {
       pass.size == @reading_size()
         and @decode(pass.word) == result.data
         and pass.start + pass.slip == -result.correction
-        and any shift in 0..=Int.max_value() { pass.gives(readings, @spacing, shift) }
+        and any shift in 0..=Int.max_value() { pass.gives(readings, @spacing, @off_head, shift) }
     }
   }
 
   if readings.size != @heads { fail :wrong_number_of_readings }
-  pass =
-    repair.pass_shown(readings[0], readings[@heads - 1], @reading_size()) else fail :beyond_repair
-  if not pass.explains(readings, @spacing) { fail :beyond_repair }
+  pass = repair.pass_shown(readings[@leading], readings[@trailing], @reading_size())
+    else fail :beyond_repair
+  if not pass.explains(readings, @spacing, @off_head) { fail :beyond_repair }
   data = @decode(pass.word) else fail :beyond_repair
   Mended { data, correction: -(pass.start + pass.slip) }
 }

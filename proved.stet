@@ -98,9 +98,9 @@ pub fn mend_one_slip(
   proved require data <= layout.max_data() and layout.encode(data) == pass.word
   proved require pass.size == layout.reading_size() and readings.size == layout.heads
   proved require 0 <= shift < layout.shifts_per_read()
-    and pass.gives(readings, layout.spacing, shift)
+    and pass.gives(readings, layout.spacing, layout.off_head, shift)
 
-  spec span = (layout.heads - 1) * layout.spacing
+  spec delay = layout.trailing * layout.spacing
 
   claim succeeds and result.data == data
 
@@ -110,7 +110,7 @@ pub fn mend_one_slip(
   }
 
   claim if succeeds {
-    result.correction == -pass.start - if pass.waits(shift - span) { 0 } else { pass.slip }
+    result.correction == -pass.start - if pass.waits(shift - delay) { 0 } else { pass.slip }
   }
 
   proof slip_is_mended(layout, pass, data, readings, shift)

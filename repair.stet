@@ -8,7 +8,7 @@
 // place is earlier for the trailing head than for the leading one. So in between, only the trailing
 // head has slipped. No run is long enough to cover that stretch, so the two disagree somewhere in
 // it. Up to there the word is what the leading head read, and after that it's what the trailing
-// head read, moved by one cell.
+// head read, moved by one cell. Those two are the first and last of the heads that are on.
 
 part proofs/repair
 
@@ -31,8 +31,8 @@ pub data Pass {
   slip: Offset,
 }
 
-// Works out the pass from the first head's reading and the last's. It's right if some pass gives
-// them, and otherwise it may return anything.
+// Works out the pass from the leading head's reading and the trailing head's. It's right if some
+// pass gives them, and otherwise it may return anything.
 pub inline fn pass_shown(first: Cells, last: Cells, size: ReadingSize) -> Pass? {
   claim if result is some(pass) { pass.size == size and pass.word.bit_width() == size - 3 }
 
@@ -85,10 +85,10 @@ inline fn fill_gap(leading: Cells, trailing: Cells, slip: Offset) -> Cells {
   cells.splice(leading, aligned, disagreement + 1)
 }
 
-// Whether the pass gives these readings, if it slips in the same shift for every head.
-pub inline fn Pass.explains(self, readings: [Cells], spacing: Size) -> Bool {
+// Whether the pass gives these readings, if it slips in the same shift for every head that's on.
+pub inline fn Pass.explains(self, readings: [Cells], spacing: Size, off_head: Int?) -> Bool {
   proved require @word.bit_width() == @size - 3
-  claim result == any shift in 0..=Int.max_value() { @gives(readings, spacing, shift) }
+  claim result == any shift in 0..=Int.max_value() { @gives(readings, spacing, off_head, shift) }
 
   prove every reading in readings {
     every place: Int {
@@ -98,12 +98,15 @@ pub inline fn Pass.explains(self, readings: [Cells], spacing: Size) -> Bool {
     possible_places(self, reading)
   }
 
-  prove if @slip == 0 {
-    @gives(readings, spacing, 0) == readings.all(reading => reading == @view(@start))
+  steady = @view(@start)
+  if @slip == 0 {
+    for head, reading in readings {
+      if reading != steady and off_head != head { return false }
+    }
+
+    return true
   }
 
-  steady = @view(@start)
-  if @slip == 0 { return readings.all(reading => reading == steady) }
   slipped = @view(@start + @slip)
 
   // Each head narrows down the shifts in which the slip can have happened. It came after the last
@@ -113,9 +116,10 @@ pub inline fn Pass.explains(self, readings: [Cells], spacing: Size) -> Bool {
   for head, reading in readings {
     invariant earliest >= 0
     invariant every shift in 0..=Int.max_value() {
-      (earliest <= shift <= latest) == @gives(readings[..head], spacing, shift)
+      (earliest <= shift <= latest) == @gives(readings[..head], spacing, off_head, shift)
     }
 
+    if off_head == head { continue }
     proof possible_places(self, reading)
     delay = head * spacing
     if reading != slipped {
@@ -127,7 +131,7 @@ pub inline fn Pass.explains(self, readings: [Cells], spacing: Size) -> Bool {
     }
   }
 
-  prove (earliest <= latest) == @gives(readings, spacing, earliest)
+  prove (earliest <= latest) == @gives(readings, spacing, off_head, earliest)
   earliest <= latest
 }
 
@@ -154,15 +158,18 @@ pub spec fn Pass.is_reading(self, reading: Cells, place: Int) -> Bool {
   }
 }
 
-// Whether this is what the heads read if the track slips in this shift.
-pub spec fn Pass.gives(self, readings: [Cells], spacing: Int, shift: Int) -> Bool {
-  every head, reading in readings { @is_reading(reading, shift - head * spacing) }
+// Whether this is what the heads that are on read if the track slips in this shift.
+pub spec fn Pass.gives(self, readings: [Cells], spacing: Int, off_head: Int?, shift: Int) -> Bool {
+  every head, reading in readings {
+    off_head == head or @is_reading(reading, shift - head * spacing)
+  }
 }
 
-// Whether a slip's correction waits for the next read, if it comes after the last head has taken
-// `place` samples. It does once that head has read the end mark, unless it brings the mark back or
-// takes the head on to the next word's start mark.
+// Whether a slip's correction waits for the next read, if it comes after the trailing head has
+// taken `place` samples. It does once that head has read the end mark, unless it brings the mark
+// back or takes the head on to the next word's start mark.
 pub spec fn Pass.waits(self, place: Int) -> Bool {
+  if place >= @size { return true }  // Only a head that's off is still reading.
   blanks_read = place + @start - (@size - 2)
   if @slip == 1 { blanks_read >= 0 and not (@start == 1 and @has_next) } else { blanks_read >= 1 }
 }

@@ -21,5 +21,6 @@ pub type Recovered = track.Recovered
 pub type SetupError = layout.SetupError
 pub type Slip = track.Slip
 pub type StillLost = track.StillLost
+pub type SwitchError = layout.SwitchError
 pub type TooWide = layout.TooWide
 pub type Track = track.Track

@@ -79,6 +79,9 @@ fn single_slips(layout: Layout, data: u64) -> List<(List<Cells>, Mended)> {
   word = layout.encode(data)
   size = layout.word_size() + 3
   span = (layout.heads - 1) * layout.spacing
+
+  // The last head that's on takes its first sample after this shift.
+  delay = if layout.off_head == layout.heads - 1 { span - layout.spacing } else { span }
   var cases = List<(List<Cells>, Mended)>()
   for has_next in [false, true] {
     tape = model.tape(List.filled(if has_next { 3 } else { 1 }, word), layout.word_size())
@@ -87,13 +90,14 @@ fn single_slips(layout: Layout, data: u64) -> List<(List<Cells>, Mended)> {
       steady = model.sweep(tape, first_cell, size, layout.heads, layout.spacing, [])
       cases.push((steady, Mended { data, correction: -start }))
 
-      // In this shift, the last head should reach the word's last cell.
-      word_ends = span + layout.word_size() - start
+      // In this shift, that head should reach the word's last cell.
+      word_ends = delay + layout.word_size() - start
       for shift in 0..size + span {
         for extra in [-1, 1] {
-          // A later slip shows only if it brings back that cell, or reaches the next word.
+          // A later slip shows only if it brings back that cell, or reaches the next word in time.
+          reaches_next = start == 1 and has_next and shift < delay + size
           shows = shift <= word_ends
-            or if extra == -1 { shift == word_ends + 1 } else { start == 1 and has_next }
+            or if extra == -1 { shift == word_ends + 1 } else { reaches_next }
 
           fault = model.Fault { shift, extra }
           readings = model.sweep(tape, first_cell, size, layout.heads, layout.spacing, [fault])
@@ -224,4 +228,130 @@ test "a misread cell in a long word is refused, unless a slip explains it" (
       expect single_slips(layout, mended.data).has((readings, mended))
     }
   }
+}
+
+test "any one of three heads can be switched off, and then no other" {
+  var layout = Layout.new(64, 6, 3, 6)
+  expect layout.switch_off_head(each(Int.min_value(), -1, 3, Int.max_value())) fails :no_such_head
+  expect layout.off_head is none
+
+  head = each(0..3)
+  layout.switch_off_head(head)
+  expect layout.off_head == head
+  expect layout.switch_off_head(each(0..3)) fails :one_already_off
+  expect layout.off_head == head
+}
+
+test "neither of two heads can be switched off" {
+  var layout = Layout.new(64, 6, 2, 6)
+  expect layout.switch_off_head(each(0, 1)) fails :only_two_heads
+  expect layout.off_head is none
+}
+
+test "a head can be switched off just if the others span the run limit" {
+  (heads, spacing) = (each(3..=5), each(2..=4))
+  max_run = each(2..=(heads - 1) * spacing)
+  for head in 0..heads {
+    var layout = Layout.new(8, max_run, heads, spacing)
+    others = List.filled_by(heads, other => other).filter(other => other != head)
+    if (others[others.size - 1] - others[0]) * spacing >= max_run {
+      expect layout.switch_off_head(head) succeeds
+    } else {
+      expect layout.switch_off_head(head) fails :others_too_close
+      expect layout.off_head is none
+    }
+  }
+}
+
+test "a head can be switched off however many there are" {
+  most = 1 << 56
+  var layout = Layout.new(64, 6, most + 1, 1)
+  head = each(0, 1, most)
+  layout.switch_off_head(head)
+  expect layout.off_head == head and layout.shifts_per_read() == most + 70
+}
+
+test "a refusal to switch a head off says why" {
+  expect SwitchError.all.map(error => "{error}") == [
+    "there's no head with that number",
+    "there are only 2 heads, and it takes both to repair a slip",
+    "a head is off already, and only one can be",
+    "the other heads are too close together to repair a slip",
+  ]
+}
+
+// The heads are as close together as they can be with this one off.
+fn tightest_without(head: Int, data_bits: Int, max_run: Int, heads: Int) -> Layout {
+  gaps = if 0 < head < heads - 1 { heads - 1 } else { heads - 2 }
+  var layout = Layout.new(data_bits, max_run, heads, max_run.ceil_div(gaps))
+  layout.switch_off_head(head)
+  layout
+}
+
+fn with_reading(take readings: List<Cells>, head: Int, reading: Cells) -> List<Cells> {
+  readings[head] = reading
+  readings
+}
+
+test "every slip in every short word is mended with a head off" {
+  heads = each(3, 4)
+  head = each(0..heads)
+  layout = tightest_without(head, each(1, 2, 6), each(2..=5), heads)
+  for data in 0..=layout.max_data() {
+    for (readings, mended) in single_slips(layout, data) {
+      for reported in [readings[head], Cells {}, Cells {}.bit_not()] {
+        expect layout.mend(with_reading(readings, head, reported)) == mended
+      }
+    }
+  }
+}
+
+type ManyHeads = Int where 3 <= it <= 5
+
+test "every slip in a word of 64 bits is mended, whatever a head that's off reports" (
+  max_run: Limit,
+  heads: ManyHeads,
+  choice: u8,
+  data: u64,
+  reported: Cells,
+) {
+  head = Int(choice) % heads
+  layout = tightest_without(head, 64, max_run, heads)
+  for (readings, mended) in single_slips(layout, data) {
+    expect layout.mend(with_reading(readings, head, reported)) == mended
+  }
+}
+
+test "the heads that are on are believed only if they saw the same slip" {
+  head = each(0..4)
+  layout = tightest_without(head, 3, each(2, 4), 4)
+  var expected = Map<List<Cells>, Mended>()
+  for data in 0..=layout.max_data() {
+    for (readings, mended) in single_slips(layout, data) {
+      expected[with_reading(readings, head, Cells {})] = mended
+    }
+  }
+
+  misreading = (head + each(1..4)) % 4
+  for genuine, _ in expected {
+    for low in 0..1 << layout.reading_size() {
+      readings = with_reading(genuine, misreading, Cells { low: u64(low) })
+      expect outcome(layout, readings) == expected.get(readings)
+    }
+  }
+}
+
+test "a stuck head spoils a read until it's switched off" {
+  var layout = Layout.new(64, 6, 3, 6), track = Track.new(layout, 10)
+  track.write(7, 12648430)
+  track.write(8, 48879)
+  head = each(0..3)
+  reported = each(Cells {}, model.row("1".repeat(70)), track.sense(8)[head])
+  readings = with_reading(track.sense(7, [:skip(30)]), head, reported)
+  expect layout.mend(readings) fails :beyond_repair
+  expect layout.mend(readings[..2]) fails :wrong_number_of_readings
+
+  layout.switch_off_head(head)
+  expect layout.mend(readings) == Mended { data: 12648430, correction: -1 }
+  expect layout.mend(readings[..2]) fails :wrong_number_of_readings
 }

@@ -4,11 +4,12 @@ part of layout
 
 // Any single skip or repeat is mended, in any shift, in any word that `decode` accepts.
 pub proof fn slip_is_mended(layout: Layout, pass: Pass, data: u64, readings: [Cells], shift: Int) {
-  spec early = shift - (layout.heads - 1) * layout.spacing
+  spec early = shift - layout.trailing * layout.spacing
 
   require layout.decode(pass.word) == data
   require pass.size == layout.reading_size(), readings.size == layout.heads <= 1 << 48
-  require 0 <= shift < layout.shifts_per_read(), pass.gives(readings, layout.spacing, shift)
+  require 0 <= shift < layout.shifts_per_read(),
+    pass.gives(readings, layout.spacing, layout.off_head, shift)
 
   claim layout.mend(readings) returns mended
     and mended.data == data
