@@ -21,6 +21,9 @@ pub type HomingStatus = needs_pass | succeeded | failed
 pub type Homing {
   word_size: WordSize,
   heads: Int,
+  // The first and last heads that are on. No other's reading is looked at.
+  leading: Size,
+  trailing: Size,
   reach: Size,
   pub readonly status: HomingStatus = :needs_pass,
   // How many cells to move the track forward now, or back if it's negative. A homing that has ended
@@ -30,7 +33,7 @@ pub type Homing {
   pub readonly correction: Int,
   pub readonly passes: Int = 0,
 }
-  claim 0 <= @passes <= 3 + 2 * @reach / @word_size and @heads >= 2
+  claim 0 <= @passes <= 3 + 2 * @reach / @word_size and @leading < @trailing < @heads
   claim @correction.abs() <= 1 << 60
   claim if @status == :failed { @correction == 0 }
   claim if @status == :needs_pass {
@@ -38,7 +41,8 @@ pub type Homing {
       and @correction == @passes * (@word_size + 1) - (@reach + @word_size + 3)
   }
 
-// Begins to home a track that's at most `reach` cells out of line, either way.
+// Begins to home a track that's at most `reach` cells out of line, either way. It ignores the
+// head that's off now, if any.
 pub fn Homing.new(layout: Layout, reach: Int) -> Homing {
   require 0 <= reach <= max_reach
 
@@ -50,6 +54,8 @@ pub fn Homing.new(layout: Layout, reach: Int) -> Homing {
   Homing {
     word_size: layout.word_size(),
     heads: layout.heads,
+    leading: layout.leading,
+    trailing: layout.trailing,
     reach,
     next_move: back,
     correction: back,
@@ -70,7 +76,7 @@ pub fn Homing.see(edit self, readings: [Cells]) fails ReadError {
   }
 
   if readings.size != @heads { fail :wrong_number_of_readings }
-  blanks = readings[0].bit_or(readings[@heads - 1]).trailing_zeros()
+  blanks = readings[@leading].bit_or(readings[@trailing]).trailing_zeros()
   is_blank = blanks >= @word_size + 3
   @passes += 1
   if is_blank and @passes < max_passes(@reach, @word_size) {
@@ -93,5 +99,9 @@ pub fn Homing.see(edit self, readings: [Cells]) fails ReadError {
 fn max_passes(reach: Size, word_size: WordSize) -> Int { 3 + 2 * reach / word_size }
 
 pub spec fn Homing.is_for(self, layout: Layout, reach: Int) -> Bool {
-  @word_size == layout.word_size() and @heads == layout.heads and @reach == reach
+  @word_size == layout.word_size()
+    and @heads == layout.heads
+    and @reach == reach
+    and @leading == layout.leading
+    and @trailing == layout.trailing
 }

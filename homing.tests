@@ -42,7 +42,7 @@ test "with no words, homing fails and undoes its moves" {
 }
 
 // Homes the tape with every choice of one slip or none for each pass. Choices that leave the tape
-// and the homing the same go on as one.
+// and the homing the same go on as one. A head that's off gets every cell wrong.
 fn expect_good_homings(layout: Layout, cells: [Bool], start: Int, reach: Int) {
   var choices: List<Fault> = [Fault { shift: 0, extra: 0 }]
   for shift in 0..layout.shifts_per_read() {
@@ -54,11 +54,12 @@ fn expect_good_homings(layout: Layout, cells: [Bool], start: Int, reach: Int) {
   while pending.pop() is some((earlier, began)) {
     for fault in choices {
       at = began + earlier.correction
-      var homing = copy earlier
-      homing.see(model.sweep(cells, at, layout.word_size() + 3, layout.heads, layout.spacing, [
-        fault,
-      ]))
+      var readings =
+        model.sweep(cells, at, layout.word_size() + 3, layout.heads, layout.spacing, [fault])
 
+      if layout.off_head is some(head) { readings[head] = readings[head].bit_not() }
+      var homing = copy earlier
+      homing.see(readings)
       expect homing.passes <= 5 + 2 * reach / layout.word_size()
       expect homing.correction == earlier.correction + homing.next_move
       match homing.status {
@@ -92,5 +93,37 @@ test "a repeat in every pass doesn't keep a homing from the far end of its reach
     homing = tape.home(layout, reach, faults)
     expect homing.status == :succeeded and tape.offset.abs() <= 1
     expect homing.passes <= 5 + 2 * reach / layout.word_size()
+  }
+}
+
+test "a head that's stuck at 1 spoils a homing until it's switched off" {
+  var layout = Layout.new(64, 6, 3, 6)
+  var tape = Tape.new(layout, [0, 0, 0, 0, 0, 0, 0, 12648430, 48879, 0], 70)
+  head = each(0, 2)
+  tape.stuck = (head, model.row("1".repeat(70)))
+  expect tape.home(layout, 70).status == :failed
+
+  layout.switch_off_head(head)
+  homing = tape.home(layout, 70)
+  expect (homing.status, homing.correction, tape.offset) == (:succeeded, -70, 0)
+}
+
+test "a head that's off still has to have a reading" {
+  var layout = Layout.new(64, 6, 3, 6)
+  layout.switch_off_head(each(0..3))
+  var homing = Homing.new(layout, 5)
+  expect homing.see(List.filled(each(2, 4), Cells {})) fails :wrong_number_of_readings
+}
+
+test "with a head off, short words are homed from any start, with one slip or none in each pass" {
+  (data_bits, max_run, heads, spacing) = each((1, 2, 3, 2), (1, 2, 4, 1), (2, 2, 3, 12))
+  var layout = Layout.new(data_bits, max_run, heads, spacing)
+  layout.switch_off_head(each(0..heads))
+  (size, reach) = (each(1, 2), each(0, 4))
+  for data in 0..=layout.max_data() {
+    tape = Tape.new(layout, List.filled(size, data), 0)
+    for start in -15..=tape.cells.size + 15 {
+      expect_good_homings(layout, tape.cells, start, reach)
+    }
   }
 }

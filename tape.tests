@@ -6,7 +6,13 @@ import ./homing { Homing }
 import ./layout { Layout, Mended }
 import ./model { Fault }
 
-pub data Tape { cells: List<Bool>, offset: Int, is_lost: Bool = false }
+pub data Tape {
+  cells: List<Bool>,
+  offset: Int,
+  is_lost: Bool = false,
+  // A head, and what it reports in every pass.
+  stuck: (Int, Cells)? = none,
+}
 
 pub fn Tape.new(layout: Layout, data: [u64], offset: Int) -> Tape {
   Tape { cells: model.tape(data.map(number => layout.encode(number)), layout.word_size()), offset }
@@ -16,7 +22,9 @@ fn Tape.pass(edit self, layout: Layout, index: Int, faults: [Fault]) -> List<Cel
   size = layout.word_size() + 3
   start = index * size + @offset
   @offset += faults.sum(fault => fault.extra)
-  model.sweep(@cells, start, size, layout.heads, layout.spacing, faults)
+  var readings = model.sweep(@cells, start, size, layout.heads, layout.spacing, faults)
+  if @stuck is some((head, reported)) { readings[head] = reported }
+  readings
 }
 
 // Homes the tape as README.md says to, with a list of faults for each pass.
