@@ -10,7 +10,7 @@ part proofs/track, proofs/homing
 import u128
 import ./cells { Cells, is_set }
 import ./homing { Homing, max_reach }
-import ./layout { Layout, Mended, ReadError, TooWide, slip_is_mended }
+import ./layout { Layout, Mended, ReadError, SwitchError, TooWide, slip_is_mended }
 import ./repair { Pass }
 
 // A shift that goes wrong. It has that shift's number, from 0 to below `shifts_per_read()`.
@@ -101,6 +101,12 @@ pub fn Track.shift(edit self, distance: Int) {
   claim @is_moved(old self, distance) and @is_lost == old @is_lost
 
   @offset += distance
+}
+
+// Has reads and homing ignore a head for good, as `Layout.switch_off_head` does. `sense` still
+// returns what that head saw.
+pub fn Track.switch_off_head(edit self, head: Int) fails SwitchError {
+  @layout.switch_off_head(head)
 }
 
 // Reads a word, mends it and applies the corrective shift. If it fails, the track stays where the
@@ -482,5 +488,7 @@ pub spec fn Track.waits(self, index: Int, slip: Slip) -> Bool {
     else => 0
   }
 
-  slip.shift_number() >= @layout.shifts_per_read() - last_shifts
+  // They count back from where the last head that's on finishes.
+  unseen = if @layout.off_head == @layout.heads - 1 { @layout.spacing } else { 0 }
+  slip.shift_number() >= @layout.shifts_per_read() - unseen - last_shifts
 }

@@ -624,19 +624,13 @@ test "a recovering read's shift numbers have to be in range, except in leftovers
 type Homings = Int where 0 <= it <= 3
 type Reads = List<(Word, Homings, Passes)> where it.size <= 4
 
-test "with any slips, recovering reads do just what they do on a separate tape" (
-  data_bits: DataBits,
-  spacing: Spacing,
-  numbers: [u64; 3],
-  start: i8,
-  reach: u8,
+fn expect_same_recoveries(
+  edit track: Track,
+  edit tape: Tape,
+  layout: Layout,
+  reach: Int,
   reads: Reads,
 ) {
-  layout = Layout.new(data_bits, spacing, 2, spacing)
-  data = numbers.map(number => model.fit(number, data_bits))
-  var tape = Tape.new(layout, data, start), track = Track.new(layout, 3)
-  for index, number in data { track.write(index, number) }
-  track.shift(start)
   for (index, max_homings, passes) in reads {
     drawn = passes.map(faults => slips_and_faults(layout, faults))
     expected = tape.read_recovering(layout, index, reach, max_homings, drawn.map(pair => pair.1))
@@ -655,6 +649,22 @@ test "with any slips, recovering reads do just what they do on a separate tape" 
     expect outcome == expected
     expect (track.offset, track.is_lost) == (tape.offset, tape.is_lost)
   }
+}
+
+test "with any slips, recovering reads do just what they do on a separate tape" (
+  data_bits: DataBits,
+  spacing: Spacing,
+  numbers: [u64; 3],
+  start: i8,
+  reach: u8,
+  reads: Reads,
+) {
+  layout = Layout.new(data_bits, spacing, 2, spacing)
+  data = numbers.map(number => model.fit(number, data_bits))
+  var tape = Tape.new(layout, data, start), track = Track.new(layout, 3)
+  for index, number in data { track.write(index, number) }
+  track.shift(start)
+  expect_same_recoveries(edit track, edit tape, layout, reach, reads)
 }
 
 test "a lost track within reach gives what was stored, with one slip in each pass" (
@@ -680,4 +690,115 @@ test "a lost track within reach gives what was stored, with one slip in each pas
   recovered = track.read_recovering(index, Int(start).abs(), 1, slips)
   expect recovered.data == model.fit(numbers[index], data_bits)
   expect track.offset.abs() <= 1 and not track.is_lost
+}
+
+fn track_with_three_heads() -> Track {
+  var track = Track.new(Layout.new(64, 6, 3, 6), 10)
+  track.write(7, 12648430)
+  track.write(8, 48879)
+  track
+}
+
+test "a track mends its reads with any one of three heads off" {
+  var track = track_with_three_heads()
+  expect track.layout.off_head is none
+  head = each(0..3)
+  track.switch_off_head(head)
+  expect track.layout.off_head == head and track.layout.shifts_per_read() == 82
+  expect track.read(7) == Mended { data: 12648430, correction: 0 }
+  expect track.read(7, [:skip(30)]) == Mended { data: 12648430, correction: -1 }
+  expect track.read(7, [:repeat(30)]) == Mended { data: 12648430, correction: 1 }
+}
+
+test "with the last head off, a slip waits once the others have read the word" {
+  var track = track_with_three_heads()
+  track.switch_off_head(2)
+  expect track.read(7, [:skip(73)]) == Mended { data: 12648430, correction: -1 }
+  expect track.read(7, [:skip(each(74, 81))]) == Mended { data: 12648430, correction: 0 }
+  expect track.offset == 1
+  expect track.read(7) == Mended { data: 12648430, correction: -1 }
+}
+
+test "with another head off, that slip is corrected at once" {
+  var track = track_with_three_heads()
+  track.switch_off_head(each(0, 1))
+  expect track.read(7, [:skip(74)]) == Mended { data: 12648430, correction: -1 }
+}
+
+test "a lost track stays lost and in its place when a head is switched off, and then recovers" {
+  var track = track_with_three_heads()
+  expect track.read(7, [:skip(20), :skip(40)]) fails :beyond_repair
+  track.switch_off_head(1)
+  expect track.is_lost and track.offset == 2
+
+  recovered = track.read_recovering(7, 100, 3)
+  expect (recovered.data, recovered.correction, recovered.homings) == (12648430, -2, 1)
+  expect track.read(8).data == 48879
+}
+
+test "a track refuses to switch off a head that it can't" {
+  var track = track_with_three_heads()
+  expect track.switch_off_head(each(-1, 3)) fails :no_such_head
+  expect track.layout.off_head is none
+  track.switch_off_head(1)
+  expect track.switch_off_head(each(0..3)) fails :one_already_off
+  expect track.layout.off_head == 1
+
+  var with_two = Track.new(Layout.new(64, 6, 2, 6), 10)
+  expect with_two.switch_off_head(each(0, 1)) fails :only_two_heads
+  var crowded = Track.new(Layout.new(64, 6, 3, 5), 10)
+  expect crowded.switch_off_head(each(0, 2)) fails :others_too_close
+  expect crowded.switch_off_head(1) succeeds
+}
+
+test "switching a head off leaves the raw readings as they were" (offset: i8, drawn: Faults) {
+  var all_on = track_with_three_heads()
+  all_on.shift(offset)
+  (slips, _) = slips_and_faults(all_on.layout, drawn)
+  for head in 0..3 {
+    var track = copy all_on, other = copy all_on
+    track.switch_off_head(head)
+    expect track.offset == offset and not track.is_lost
+    for index in 0..10 {
+      expect track.sense(index, slips) == other.sense(index, slips)
+    }
+  }
+}
+
+test "every three slips in a row are mended with a head off, even if a slip was waiting" {
+  (data_bits, max_run, heads, spacing) = each((3, 2, 3, 2), (1, 3, 3, 12), (3, 4, 4, 2))
+  var track = Track.new(Layout.new(data_bits, max_run, heads, spacing), 3)
+  track.shift(each(-1..=1))
+  track.switch_off_head(each(0..heads))
+  index = each(0..3)
+  for stored in 0..=track.layout.max_data() {
+    track.write(index, stored)
+    expect_good_reads(edit track, index, stored, 3)
+  }
+}
+
+type ManyHeads = Int where 3 <= it <= 5
+
+test "with any slips, a track with a head off acts like a separate tape on which it's stuck" (
+  data_bits: DataBits,
+  heads: ManyHeads,
+  spacing: Spacing,
+  choice: u8,
+  reported: Cells,
+  numbers: [u64; 3],
+  start: Near,
+  reach: u8,
+  reads: Reads,
+) {
+  var layout = Layout.new(data_bits, spacing, heads, spacing)
+  data = numbers.map(number => model.fit(number, data_bits))
+  var tape = Tape.new(layout, data, start), track = Track.new(layout, 3)
+  for index, number in data { track.write(index, number) }
+  track.shift(start)
+
+  head = Int(choice) % heads
+  tape.stuck = (head, reported)
+  layout.switch_off_head(head)
+  track.switch_off_head(head)
+  expect_same_recoveries(edit track, edit tape, layout, reach, reads)
 }
