@@ -101,9 +101,13 @@ pub inline fn Pass.explains(self, readings: [Cells], spacing: Size, off_head: In
   steady = @view(@start)
   if @slip == 0 {
     for head, reading in readings {
+      invariant @gives(readings[..head], spacing, off_head, 0)
+
+      proof possible_places(self, reading)
       if reading != steady and off_head != head { return false }
     }
 
+    prove @gives(readings, spacing, off_head, 0)
     return true
   }
 

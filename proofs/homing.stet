@@ -65,14 +65,14 @@ proof fn next_mark_is_near(track: Track, place: Int) {
   )
 }
 
-// What the first 1 that either outer head sees says about where a pass began.
+// What the first 1 that the leading or trailing head sees says about where a pass began.
 proof fn first_mark_is_seen(track: Track, ahead: Int, slips: [Slip], readings: [Cells]) {
   spec layout = track.layout
   spec size = layout.word_size() + 3
   spec place = track.offset + ahead
   spec extra = drift(slips, Int.max_value())
-  spec leading = readings[0]
-  spec trailing = readings[layout.heads - 1]
+  spec leading = readings[layout.leading]
+  spec trailing = readings[layout.trailing]
   spec blanks = leading.bit_or(trailing).trailing_zeros()
 
   require readings.size == layout.heads
@@ -92,9 +92,8 @@ proof fn first_mark_is_seen(track: Track, ahead: Int, slips: [Slip], readings: [
     }
   }
 
-  spec span = (layout.heads - 1) * layout.spacing
-  prove track.is_reading(leading, 0, ahead, slips, 0)
-  prove track.is_reading(trailing, 0, ahead, slips, span)
+  prove track.is_reading(leading, 0, ahead, slips, layout.leading * layout.spacing)
+  prove track.is_reading(trailing, 0, ahead, slips, layout.trailing * layout.spacing)
   ends_are_blank(track)
   cells.first_cell_of_either(leading, trailing)
   if slips.size <= 1 and track.slots.size > 0 {

@@ -8,23 +8,56 @@ pub proof fn slip_is_mended(layout: Layout, pass: Pass, data: u64, readings: [Ce
 
   require layout.decode(pass.word) == data
   require pass.size == layout.reading_size(), readings.size == layout.heads <= 1 << 48
-  require 0 <= shift < layout.shifts_per_read(),
-    pass.gives(readings, layout.spacing, layout.off_head, shift)
+  require pass.gives(readings, layout.spacing, layout.off_head, shift)
 
   claim layout.mend(readings) returns mended
     and mended.data == data
     and mended.correction == -pass.start - if pass.waits(early) { 0 } else { pass.slip }
 
-  cells_change(Pass { ..pass, has_next: false }, layout.max_run(), early, shift)
-  repair.pass_is_shown(pass, readings[0], readings[layout.heads - 1], early, shift)
+  // To the heads that are on, a slip after their last sample is no slip at all, and one before
+  // their first sample is as if it came just then.
+  spec seen = if early < pass.size { pass } else { Pass { ..pass, slip: 0 } }
+  spec begins = layout.leading * layout.spacing
+  spec seen_at = if early < pass.size { max(shift, begins) } else { begins }
   prove every head, reading in readings {
-    repair.as_seen(pass, early, shift).is_reading(reading, shift - head * layout.spacing)
+    layout.off_head == head or seen.is_reading(reading, seen_at - head * layout.spacing)
   } by {
-    repair.reads_as_seen(pass, reading, early, shift - head * layout.spacing, shift)
+    if layout.off_head != head {
+      prove begins <= head * layout.spacing <= layout.trailing * layout.spacing
+      prove pass.is_reading(reading, shift - head * layout.spacing)
+    }
+  }
+
+  seen_slip_is_mended(layout, seen, data, readings, seen_at)
+}
+
+// The same, for a slip that comes between the leading head's first sample and the trailing head's
+// last.
+proof fn seen_slip_is_mended(layout: Layout, pass: Pass, data: u64, readings: [Cells], shift: Int) {
+  spec early = shift - layout.trailing * layout.spacing
+  spec late = shift - layout.leading * layout.spacing
+
+  require layout.decode(pass.word) == data
+  require pass.size == layout.reading_size(), readings.size == layout.heads <= 1 << 48
+  require 0 <= late, early < pass.size, pass.gives(readings, layout.spacing, layout.off_head, shift)
+
+  claim layout.mend(readings) returns mended
+    and mended.data == data
+    and mended.correction == -pass.start - if pass.waits(early) { 0 } else { pass.slip }
+
+  cells_change(Pass { ..pass, has_next: false }, layout.max_run(), early, late)
+  repair.pass_is_shown(pass, readings[layout.leading], readings[layout.trailing], early, late)
+  prove every head, reading in readings {
+    layout.off_head == head
+      or repair.as_seen(pass, early, late).is_reading(reading, shift - head * layout.spacing)
+  } by {
+    if layout.off_head != head {
+      repair.reads_as_seen(pass, reading, early, shift - head * layout.spacing, late)
+    }
   }
 }
 
-// Between the places where the first head and the last slip, either a run ends or the word does.
+// Between the places where the outer heads that are on slip, either a run ends or the word does.
 proof fn cells_change(pass: Pass, max_run: Int, early: Int, late: Int) {
   spec size = pass.size - 3
 
