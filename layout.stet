@@ -142,6 +142,19 @@ spec fn is_layout(data_bits: Int, max_run: Int, heads: Int, spacing: Int) -> Boo
 // Has mending, and any homing that begins later, ignore a head for good. It fails, and changes
 // nothing, unless the others can still repair every slip.
 pub fn Layout.switch_off_head(edit self, head: Int) fails SwitchError {
+  spec before = old self
+
+  claim never panics
+  claim succeeds == before.can_spare(head)
+  claim if succeeds { @off_head == head } else { identical(self, before) }
+  claim @is_built_like(before)
+
+  // What an error says is true.
+  claim (fails :no_such_head) == not 0 <= head < @heads
+  claim if fails :only_two_heads { @heads == 2 }
+  claim if fails :one_already_off { before.off_head is not none }
+  claim if fails :others_too_close { @span_without(head) < @max_run() }
+
   if not 0 <= head < @heads { fail :no_such_head }
   if @heads == 2 { fail :only_two_heads }
   if @off_head is not none { fail :one_already_off }
@@ -151,6 +164,21 @@ pub fn Layout.switch_off_head(edit self, head: Int) fails SwitchError {
   @off_head = head
   @leading = leading
   @trailing = trailing
+}
+
+// The conditions that README.md gives for switching a head off.
+pub spec fn Layout.can_spare(self, head: Int) -> Bool {
+  0 <= head < @heads and @heads > 2 and @off_head is none and @span_without(head) >= @max_run()
+}
+
+// The distance from the first of the other heads to the last.
+spec fn Layout.span_without(self, head: Int) -> Int {
+  @spacing * if 0 < head < @heads - 1 { @heads - 1 } else { @heads - 2 }
+}
+
+// They encode words alike and have the same heads, whether those are on or off.
+pub spec fn Layout.is_built_like(self, other: Layout) -> Bool {
+  identical(@code, other.code) and @heads == other.heads and @spacing == other.spacing
 }
 
 pub fn Layout.max_run(self) -> Int { @code.max_run }

@@ -1,15 +1,16 @@
 // The package's main guarantees, as proofs. Its users can't import this file.
 
 import ./cells { Cells }
+import ./homing { Homing }
 import ./layout { Layout, Mended, slip_is_mended }
 import ./repair { Pass }
 import ./track { Homed, Recovered, Slip, Track, drift }
 
-pub type Use = write(Int, u64) | read(Int) | read_with_slip(Int, Slip)
+pub type Use = write(Int, u64) | read(Int) | read_with_slip(Int, Slip) | switch_off(Int)
 
 // A new track acts like a plain list, through any series of writes and of reads that slip at most
-// once each. No read leaves it more than one cell out of line, and one with no slip leaves it in
-// line.
+// once each, whenever a head is switched off. No read leaves it more than one cell out of line, and
+// one with no slip leaves it in line.
 pub fn acts_like_a_list(layout: Layout, size: Size, uses: [Use]) -> Bool {
   proved require every use in uses { is_allowed(use, layout, size) }
 
@@ -19,7 +20,7 @@ pub fn acts_like_a_list(layout: Layout, size: Size, uses: [Use]) -> Bool {
 
   var track = Track.new(layout, size), stored = List.filled(size, u64(0))
   for use in uses {
-    invariant identical(track.layout, layout) and track.size() == size == stored.size
+    invariant track.layout.is_built_like(layout) and track.size() == size == stored.size
     invariant track.offset.abs() <= 1
     invariant every index, data in stored { track.stored(index) == data }
 
@@ -36,6 +37,7 @@ pub fn acts_like_a_list(layout: Layout, size: Size, uses: [Use]) -> Bool {
           return false
         }
       }
+      :switch_off(head) => track.switch_off_head(head) catch _ {}
     }
   }
 
@@ -48,6 +50,7 @@ pub spec fn is_allowed(use: Use, layout: Layout, size: Int) -> Bool {
     :write(index, data) => 0 <= index < size and data <= layout.max_data()
     :read(index) => 0 <= index < size
     :read_with_slip(index, slip) => 0 <= index < size and is_shift_of_a_read(slip, layout)
+    :switch_off(_) => true
   }
 }
 
@@ -151,4 +154,47 @@ pub spec fn are_single_slips(slips: [List<Slip>], layout: Layout) -> Bool {
   every own in slips {
     own.size <= 1 and every slip in own { is_shift_of_a_read(slip, layout) }
   }
+}
+
+// The readings are the same, but perhaps for the head that's off.
+pub spec fn agree_where_on(layout: Layout, readings: [Cells], others: [Cells]) -> Bool {
+  readings.size == others.size
+    and every head, reading in readings { layout.off_head == head or reading == others[head] }
+}
+
+// What a head reports once it's off never changes what `mend` returns, or how it fails.
+pub fn mending_ignores_off_head(layout: Layout, readings: [Cells], others: [Cells]) -> Bool {
+  proved require agree_where_on(layout, readings, others)
+
+  claim succeeds and result
+
+  mended = layout.mend(readings) catch error {
+    _ = layout.mend(others) catch other_error { return other_error == error }
+    return false
+  }
+
+  layout.mend(others) == mended
+}
+
+// Nor does it change anything about a homing, however many passes that has made.
+pub fn homing_ignores_off_head(
+  layout: Layout,
+  reach: Int,
+  passes: [(List<Cells>, List<Cells>)],
+) -> Bool {
+  proved require 0 <= reach <= 1 << 56
+  proved require every pass in passes { agree_where_on(layout, pass.0, pass.1) }
+
+  claim result
+
+  var homing = Homing.new(layout, reach), twin = Homing.new(layout, reach)
+  for (readings, others) in passes {
+    invariant identical(homing, twin) and homing.is_for(layout, reach)
+
+    if homing.status != :needs_pass { break }
+    homing.see(readings) catch _ {}
+    twin.see(others) catch _ {}
+  }
+
+  homing == twin
 }

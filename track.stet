@@ -106,6 +106,18 @@ pub fn Track.shift(edit self, distance: Int) {
 // Has reads and homing ignore a head for good, as `Layout.switch_off_head` does. `sense` still
 // returns what that head saw.
 pub fn Track.switch_off_head(edit self, head: Int) fails SwitchError {
+  spec before = old self
+
+  claim never panics
+  claim succeeds == before.layout.can_spare(head)
+  claim if succeeds { @layout.off_head == head } else { identical(self, before) }
+  claim if fails e { Layout.switch_off_head failed e }
+
+  // It changes nothing else.
+  claim @layout.is_built_like(before.layout) and @slots == before.slots
+  claim every index: Int { @stored(index) == before.stored(index) }
+  claim @offset == before.offset and @is_lost == before.is_lost
+
   @layout.switch_off_head(head)
 }
 
