@@ -19,14 +19,6 @@ pub proof fn slip_is_mended(layout: Layout, pass: Pass, data: u64, readings: [Ce
   spec seen = if early < pass.size { pass } else { Pass { ..pass, slip: 0 } }
   spec begins = layout.leading * layout.spacing
   spec seen_at = if early < pass.size { max(shift, begins) } else { begins }
-  prove every head, reading in readings {
-    layout.off_head == head or seen.is_reading(reading, seen_at - head * layout.spacing)
-  } by {
-    if layout.off_head != head {
-      prove begins <= head * layout.spacing <= layout.trailing * layout.spacing
-      prove pass.is_reading(reading, shift - head * layout.spacing)
-    }
-  }
 
   seen_slip_is_mended(layout, seen, data, readings, seen_at)
 }
