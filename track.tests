@@ -802,3 +802,61 @@ test "with any slips, a track with a head off acts like a separate tape on which
   track.switch_off_head(head)
   expect_same_recoveries(edit track, edit tape, layout, reach, reads)
 }
+
+fn track_holding(data: u64) -> Track {
+  var track = Track.new(Layout.new(64, 6, 2, 6), 10)
+  track.write(7, data)
+  track
+}
+
+test "two skips that fool a plain read don't fool a recovering one" {
+  (data, first, second, wrong) =
+    each((u64(76), 61, 61, u64(299)), (u64(6851479597311344680), 16, 17, u64(6851479597311345457)))
+
+  var track = track_holding(data)
+  slips: List<Slip> = [:skip(first), :skip(second)]
+  expect track.read(7, slips) == Mended { data: wrong, correction: -2 }
+  expect track.read_recovering(7, 100, 0, [slips])
+    == Recovered { data, correction: -2, passes: 2, homings: 0 }
+  expect track.offset == 0 and not track.is_lost
+}
+
+test "a recovering read that corrects two cells reads again, with the next pass's slips" {
+  var track = track_holding(12648430)
+  _ = track.read(7, [:skip(75)])
+  expect track.offset == 1
+  expect track.read_recovering(7, 100, 0, [[:skip(30)], [:repeat(30)]])
+    == Recovered { data: 12648430, correction: -1, passes: 2, homings: 0 }
+
+  _ = track.read(7, [:repeat(75)])
+  expect track.offset == -1
+  expect track.read_recovering(7, 100, 0, [[:repeat(30)]])
+    == Recovered { data: 12648430, correction: 2, passes: 2, homings: 0 }
+
+  expect track.read_recovering(7, 100, 0, [[:skip(30)]])
+    == Recovered { data: 12648430, correction: -1, passes: 1, homings: 0 }
+}
+
+test "a second correction of two cells is applied, and makes the track lost" {
+  var track = track_holding(76)
+  slips: List<List<Slip>> = List.filled(2, [:skip(61), :skip(61)])
+  expect track.read_recovering(7, 100, 0, slips) fails StillLost { correction: -4, passes: 2 }
+  expect track.offset == 0 and track.is_lost
+}
+
+test "a recovering read homes if its second read corrects two cells too, or is refused" {
+  var track = track_holding(76)
+  (first, second) = each((61, 61), (20, 40))
+  expect track.read_recovering(7, 100, 1, [[:skip(61), :skip(61)], [:skip(first), :skip(second)]])
+    == Recovered { data: 76, correction: -4, passes: 6, homings: 1 }
+  expect track.offset == 0 and not track.is_lost
+}
+
+test "after a homing, a recovering read may again discard one read" {
+  var track = track_holding(76)
+  twice: List<Slip> = [:skip(61), :skip(61)]
+
+  // The homing takes three passes.
+  expect track.read_recovering(7, 100, 1, [twice, twice, [], [], [], twice])
+    == Recovered { data: 76, correction: -6, passes: 7, homings: 1 }
+}
