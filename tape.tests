@@ -51,7 +51,7 @@ pub fn Tape.read_recovering(
   max_homings: Int,
   faults: [List<Fault>],
 ) -> Outcome {
-  var outcome = Outcome {}
+  var outcome = Outcome {}, discarded = 0
   while outcome.data is none and (not @is_lost or outcome.homings < max_homings) {
     unused = faults.last_items(max(faults.size - outcome.passes, 0))
     if @is_lost {
@@ -59,6 +59,7 @@ pub fn Tape.read_recovering(
       outcome.correction += homing.correction
       outcome.passes += homing.passes
       outcome.homings += 1
+      discarded = 0
     } else {
       outcome.passes += 1
       Mended { data, correction } = layout.mend(
@@ -70,7 +71,8 @@ pub fn Tape.read_recovering(
 
       @offset += correction
       outcome.correction += correction
-      outcome.data = data
+      if correction is -2 | 2 { discarded += 1 } else { outcome.data = data }
+      if discarded == 2 { @is_lost = true }
     }
   }
 

@@ -281,11 +281,12 @@ pub fn Track.read_recovering(
   claim Track.home.calls.size == if succeeds { result.homings } else { max_homings }
   claim if succeeds { Int(before.is_lost) <= result.homings <= max_homings }
 
-  // Its data comes from a plain read, and it makes none while the track is lost.
+  // Its data comes from a plain read that corrected one cell at most, whatever the slips, and it
+  // makes no read while the track is lost.
   claim before Track.read(_, word, _) { word == index }
   claim before Track.read(track) { not track.is_lost }
   claim if succeeds {
-    last Track.read returned mended and mended.data == result.data
+    last Track.read returned mended and mended.data == result.data and mended.correction.abs() <= 1
   }
 
   claim if can_recover { succeeds and result.homings <= 1 }

@@ -860,3 +860,46 @@ test "after a homing, a recovering read may again discard one read" {
   expect track.read_recovering(7, 100, 1, [twice, twice, [], [], [], twice])
     == Recovered { data: 76, correction: -6, passes: 7, homings: 1 }
 }
+
+// Tries every two slips in the first pass of a recovering read that begins in line.
+fn expect_no_pair_fools(layout: Layout, data: u64) {
+  var track = Track.new(layout, 3), slips = List<Slip>()
+  for index in 0..3 { track.write(index, data) }
+  for shift in 0..layout.shifts_per_read() { slips.extend([:skip(shift), :repeat(shift)]) }
+  for at, first in slips {
+    for second in slips[at..] {
+      track.shift(-track.offset)
+      expect track.read_recovering(1, 2, 1, [[first, second]]).data == data
+    }
+  }
+}
+
+test "from in line, no two slips in one pass make a recovering read of a short word wrong" {
+  (data_bits, max_run, heads, spacing) = each((4, 2, 2, 2), (6, 3, 3, 2), (8, 6, 2, 6))
+  layout = Layout.new(data_bits, max_run, heads, spacing)
+  for data in 0..=layout.max_data() { expect_no_pair_fools(layout, data) }
+}
+
+test "nor of a number of any size in a word of 64 bits" (number: u64, width: DataBits) {
+  expect_no_pair_fools(Layout.new(64, 6, 2, 6), model.fit(number, width))
+}
+
+test "a slip that waited and one in each pass cost a recovering read no homing" (
+  data_bits: DataBits,
+  spacing: Spacing,
+  numbers: [u64; 3],
+  reads: List<(Word, [(Bool, When); 2])>,
+) {
+  var track = Track.new(Layout.new(data_bits, spacing, 2, spacing), 3)
+  for index, number in numbers { track.write(index, model.fit(number, data_bits)) }
+  for (index, drawn) in reads {
+    var slips = List<List<Slip>>()
+    for (is_skip, when) in drawn {
+      shift = shift_at(track.layout, when)
+      slips.push([if is_skip { :skip(shift) } else { :repeat(shift) }])
+    }
+
+    expect track.read_recovering(index, 0, 0, slips).data == model.fit(numbers[index], data_bits)
+    expect track.offset.abs() <= 1
+  }
+}
