@@ -14,10 +14,11 @@ None.
 8. With at most one slip in each pass, homing within its reach always succeeds, whatever the words hold, if there's at least one. However far out it began, such a homing that succeeds ends at most one cell out of line, and in line if nothing slipped.
 9. Whatever the slips and the track's length, a homing makes at most 5 + 2 * reach / word_size passes, rounded down. One that fails applies no correction.
 10. Homing goes only by what the heads saw, never by the simulator's offset or stored data, and changes no word.
-11. Any refused read or failed homing makes the track lost, and only a successful homing ends that. Plain reads answer the same, and as fast, whether it's lost or not.
+11. Any refused read or failed homing makes the track lost, as does a recovering read's second correction of two cells in a row, and only a successful homing ends that. Plain reads answer the same, and as fast, whether it's lost or not.
 12. A recovering read never gives data that it read while the track was lost. On a lost track within reach, with a homing left and at most one slip in each pass from then on, it returns exactly what I stored.
 13. What a head reports once it's off never changes an answer.
 14. Switching a head off changes no word, doesn't move the track, and doesn't change whether it's lost. If it's refused, nothing changes.
+15. A recovering read never returns data from a pass that it corrected by two cells. On a track that isn't lost and is at most one cell out, with at most one slip in each pass, it returns exactly what I stored, with no homing.
 
 ## Other rules
 - Every shift of a pass can slip, and no other can. Writing, moving to a word, a homing's moves and the corrective shift are exact.
@@ -29,5 +30,5 @@ None.
 - The spacing is judged against the run limit that was asked for, even if the words are too short to have so long a run.
 - Slips that are left over after a call's last pass are ignored, even if their shift numbers are out of range.
 - A recovering read panics on a bad index, reach or count, even if it wouldn't have needed it.
-- A recovering read's count of homings includes those that failed, and its count of passes includes theirs and those of refused reads.
+- A recovering read's count of homings includes those that failed, and its count of passes includes theirs and those of refused and discarded reads.
 - If there are several reasons not to switch a head off, the error gives the first of these: there's no such head, there are only two, one is off already, or the others are too close together.

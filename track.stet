@@ -35,14 +35,15 @@ HomingFailed is Shown {
 
 pub data Recovered {
   data: u64,
-  // The sum of the corrections of its homings and its read.
+  // The sum of the corrections of its homings and its reads, even those that were discarded.
   correction: Int,
-  // These include the reads that were refused and the homings that failed.
+  // These include the reads that were refused or discarded, and the homings that failed.
   passes: Int,
   homings: Int,
 }
 
-// A recovering read had no homing left. Those that succeeded moved the track by `correction`.
+// A recovering read had no homing left. Its homings and its discarded reads moved the track by
+// `correction`.
 pub data StillLost { correction: Int, passes: Int }
 
 StillLost is Shown {
@@ -55,7 +56,8 @@ pub type Track {
   // How many cells the track is ahead of where it should be. Only a simulation can know this, so
   // the repair never looks at it.
   pub readonly offset: Int = 0,
-  // Whether a read has been refused or a homing has failed, and no homing has succeeded since.
+  // Whether a read has been refused, a homing has failed or a recovering read has discarded two
+  // reads in a row, and no homing has succeeded since.
   pub readonly is_lost: Bool = false,
 }
   // Each slot has a blank, and then an encoded word.
@@ -246,8 +248,9 @@ pub fn Track.home(edit self, reach: Int, slips: [List<Slip>] = []) -> Homed fail
   Homed { correction: homing.correction, passes: homing.passes }
 }
 
-// Reads a word, but first homes the track whenever it's lost, up to `max_homings` times. `slips`
-// has a list for each pass, in order, whether that's a read's or a homing's.
+// Reads a word, but first homes the track whenever it's lost, up to `max_homings` times. A read
+// that corrects two cells is discarded and made again, and a second in a row makes the track lost.
+// `slips` has a list for each pass, in order, whether that's a read's or a homing's.
 pub fn Track.read_recovering(
   edit self,
   index: Int,
@@ -261,11 +264,19 @@ pub fn Track.read_recovering(
 
   spec before = old self
 
-  // A first homing would begin at this pass. From there on, this is within the guarantee.
+  // From this pass on, this is within the guarantee, if a first homing begins within reach.
   spec first = if before.is_lost { 0 } else { 1 }
-  spec can_recover = max_homings > 0
-    and (before.offset + total_drift(slips, first)).abs() <= reach
-    and slip_once_each(slips, first)
+  spec astray = (before.offset + total_drift(slips, first)).abs()
+  spec can_recover = max_homings > 0 and astray <= reach and slip_once_each(slips, first)
+
+  // Two discarded reads and a slip between them could move the track 5 cells before that homing.
+  spec has_room = before.is_lost or astray + 5 <= reach
+
+  // The track needs no homing. A second pass only matters if the first leaves it two cells out.
+  spec is_steady = not before.is_lost
+    and before.offset.abs() <= 1
+    and (slips.size == 0 or slips[0].size <= 1)
+    and (astray <= 1 or slips.size <= 1 or slips[1].size <= 1)
 
   claim 0 <= index < @size() and 0 <= reach <= 1 << 56 and max_homings >= 0  // No other call ends.
   claim terminates
@@ -289,46 +300,65 @@ pub fn Track.read_recovering(
     last Track.read returned mended and mended.data == result.data and mended.correction.abs() <= 1
   }
 
-  claim if can_recover { succeeds and result.homings <= 1 }
-  claim if can_recover and succeeds and result.homings > 0 {
-    before.stored(index) == result.data and @offset.abs() <= 1
+  claim if can_recover and (has_room or not began_with_discard()) {
+    succeeds
+      and result.homings <= 1
+      and (result.homings == 0 or (before.stored(index) == result.data and @offset.abs() <= 1))
   }
 
-  claim if not before.is_lost
-      and before.offset.abs() <= 1
-      and (slips.size == 0 or slips[0].size <= 1) {
+  claim if is_steady {
     succeeds
       and before.stored(index) == result.data
-      and result.passes == 1
+      and 1 <= result.passes <= max(1, astray)
       and result.homings == 0
       and @offset.abs() <= 1
   }
 
-  var correction = 0, passes = 0, homings = 0
+  var correction = 0, passes = 0, homings = 0, has_discarded = false
   loop {
     invariant 0 <= homings <= max_homings and passes >= 0 and Track.home.calls.size == homings
     invariant @is_moved(before, total_drift(slips, passes) + correction)
-    invariant homings > 0 or (passes == 0 and correction == 0 and @is_lost == before.is_lost)
-    invariant if homings > 0 and can_recover {
-      homings == 1 and passes >= first and not @is_lost and @offset.abs() <= 1
+    invariant if has_discarded { not @is_lost }
+    invariant if homings == 0 {
+      passes == Int(has_discarded)
+        and Track.read.calls.size == passes
+        and correction.abs() == 2 * passes
+        and @is_lost == before.is_lost
+        and began_with_discard() == has_discarded
     }
 
-    invariant if homings > 0 {
-      before.is_lost or before.offset.abs() > 1 or (slips.size > 0 and slips[0].size > 1)
+    invariant before.is_lost or homings == 0 or Track.read.calls.size > 0
+    invariant if homings > 0 and can_recover and (has_room or not began_with_discard()) {
+      homings == 1 and passes >= first and not @is_lost and @offset.abs() <= 1 - Int(has_discarded)
     }
 
-    invariant homings > 1 or correction.abs() <= 1 << 60
-    decreases max_homings - homings
+    invariant if is_steady {
+      homings == 0 and (not has_discarded or (astray == 2 and @offset == 0))
+    }
+
+    invariant homings > 1 or correction.abs() <= (1 << 60) + 4 + 2 * Int(has_discarded)
+    decreases 2 * (max_homings - homings) + 1 - Int(has_discarded)
 
     if not @is_lost {
       attempt: Mended? = @read(index, slips_in_pass(slips, passes)) catch _ { none }
       passes += 1
       if attempt is some(mended) {
         correction += mended.correction
-        return Recovered { data: mended.data, correction, passes, homings }
+        if mended.correction.abs() <= 1 {
+          return Recovered { data: mended.data, correction, passes, homings }
+        }
+
+        // Two slips can look just like another word, read with one slip after a slip that waited.
+        if not has_discarded {
+          has_discarded = true
+          continue
+        }
+
+        @is_lost = true
       }
     }
 
+    has_discarded = false
     if homings == max_homings { fail StillLost { correction, passes } }
     homings += 1
     homed = @home(reach, slips[min(passes, slips.size)..]) catch failed {
@@ -339,6 +369,13 @@ pub fn Track.read_recovering(
     correction += homed.correction
     passes += homed.passes
   }
+}
+
+// Whether a recovering read's first plain read corrected two cells.
+spec fn began_with_discard() -> Bool {
+  Track.read.calls.size > 0
+    and Track.read.calls[0].result is some(mended)
+    and mended.correction.abs() == 2
 }
 
 fn slips_in_pass(slips: [List<Slip>], pass: Int) -> [Slip] {
