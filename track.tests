@@ -903,3 +903,14 @@ test "a slip that waited and one in each pass cost a recovering read no homing" 
     expect track.offset.abs() <= 1
   }
 }
+
+test "three slips, or two after one that waited, can still fool a recovering read" {
+  var track = track_holding(222)
+  expect track.read_recovering(7, 100, 3, [[:repeat(6), :skip(9), :repeat(11)]])
+    == Recovered { data: 223, correction: 1, passes: 1, homings: 0 }
+
+  track.write(7, 6)
+  _ = track.read(7, [:skip(75)])
+  expect track.read_recovering(7, 100, 3, [[:skip(0), :repeat(10)]])
+    == Recovered { data: 1, correction: -1, passes: 1, homings: 0 }
+}

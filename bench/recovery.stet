@@ -18,11 +18,12 @@ fn random_slips(edit rng: Rng, layout: Layout, one_in: Int) -> List<Slip> {
   slips
 }
 
-// Reads random words of a track that holds random data. Nothing but the reads ever moves it.
-fn tally_reads(count: Int, one_in: Int, seed: u64) -> Tally {
+// Reads random words of a track that holds random numbers of this many bits. Nothing but the reads
+// ever moves it.
+fn tally_reads(count: Int, one_in: Int, bits: Int, seed: u64) -> Tally {
   layout = Layout.new(data_bits: 64, max_run: 6, heads: 2, spacing: 6)
   var rng = random.new(seed), track = Track.new(layout, 100), tally = Tally {}
-  stored = List.filled_by(track.size(), _ => rng.next())
+  stored = List.filled_by(track.size(), _ => rng.next() >> (64 - bits))
   for index, data in stored { track.write(index, data) }
 
   // Slips are drawn for as many passes as a call could make, and drawn again once they're used.
@@ -49,11 +50,14 @@ fn tally_reads(count: Int, one_in: Int, seed: u64) -> Tally {
 
 fn main() {
   count = 10_000_000
-  for one_in in [100, 1000, 10_000] {
-    tally = tally_reads(count, one_in, seed: 1)
-    mean = F64(tally.passes) / F64(count)
-    Console.print("1 slip in {one_in.with_commas()} shifts, over {count.with_commas()} reads")
-    Console.print("  {tally.failed} failed, and {tally.wrong} gave wrong data")
-    Console.print("  {mean.to_fixed(4)} passes a read, and at most {tally.most_passes}")
+  for bits in [64, 8] {
+    Console.print("{count.with_commas()} reads of numbers of {bits} bits")
+    for one_in in [100, 1000, 10_000] {
+      tally = tally_reads(count, one_in, bits, seed: 1)
+      mean = F64(tally.passes) / F64(count)
+      Console.print("  1 slip in {one_in.with_commas()} shifts")
+      Console.print("    {tally.failed} failed, and {tally.wrong} gave wrong data")
+      Console.print("    {mean.to_fixed(4)} passes a read, and at most {tally.most_passes}")
+    }
   }
 }
