@@ -127,3 +127,30 @@ test "with a head off, short words are homed from any start, with one slip or no
     }
   }
 }
+
+// It's 70 cells behind, and this head reports only 1s from the second pass on.
+fn tape_that_sticks(layout: Layout, head: Int) -> Tape {
+  Tape {
+    ..Tape.new(layout, List.filled(10, u64(0)), -70),
+    stuck: (head, model.row("1".repeat(70))),
+    sticks_after: 1,
+  }
+}
+
+test "a head that sticks at 1 fails a homing at once" {
+  heads = each(3, 2)
+  layout = Layout.new(64, 6, heads, 6)
+  var tape = tape_that_sticks(layout, each(0..heads))
+  homing = tape.home(layout, 100)
+  expect (homing.status, homing.passes, tape.offset) == (:failed, 2, -70)
+}
+
+test "three heads find the place though one reports only 0s, and a skip hides the mark from another" {
+  (head, spacing, shift) = each((0, 6, 47), (2, 6, 35), (0, 3, 41))
+  layout = Layout.new(64, 6, 3, spacing)
+  var tape = Tape.new(layout, [15, 0, 0, 0, 0, 0, 0, 0, 0, 0], 0)
+  tape.stuck = (head, Cells {})
+  homing = tape.home(layout, 100, [[], [], [Fault { shift, extra: 1 }]])
+  expect (homing.status, homing.passes) == (:succeeded, 3)
+  expect tape.offset.abs() <= 1
+}

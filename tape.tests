@@ -10,8 +10,10 @@ pub data Tape {
   cells: List<Bool>,
   offset: Int,
   is_lost: Bool = false,
-  // A head, and what it reports in every pass.
+  passes: Int = 0,
+  // A head, and what it reports once the tape has made `sticks_after` passes.
   stuck: (Int, Cells)? = none,
+  sticks_after: Int = 0,
 }
 
 pub fn Tape.new(layout: Layout, data: [u64], offset: Int) -> Tape {
@@ -23,7 +25,8 @@ fn Tape.pass(edit self, layout: Layout, index: Int, faults: [Fault]) -> List<Cel
   start = index * size + @offset
   @offset += faults.sum(fault => fault.extra)
   var readings = model.sweep(@cells, start, size, layout.heads, layout.spacing, faults)
-  if @stuck is some((head, reported)) { readings[head] = reported }
+  if @stuck is some((head, reported)) and @passes >= @sticks_after { readings[head] = reported }
+  @passes += 1
   readings
 }
 
