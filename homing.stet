@@ -8,7 +8,7 @@
 // first pass is blank, the heads are before the words or past them, and if they're past them, they
 // never see a 1. If it isn't blank, the track was out of reach, and the 1 could be any word's.
 
-import ./cells { Cells }
+import ./cells { Cells, is_set }
 import ./layout { Layout, ReadError }
 import ./run_code { WordSize }
 
@@ -21,6 +21,7 @@ pub type HomingStatus = needs_pass | succeeded | failed
 pub type Homing {
   word_size: WordSize,
   heads: Int,
+  off_head: Int?,
   // The first and last heads that are on. No other's reading is looked at.
   leading: Size,
   trailing: Size,
@@ -54,6 +55,7 @@ pub fn Homing.new(layout: Layout, reach: Int) -> Homing {
   Homing {
     word_size: layout.word_size(),
     heads: layout.heads,
+    off_head: layout.off_head,
     leading: layout.leading,
     trailing: layout.trailing,
     reach,
@@ -73,6 +75,13 @@ pub fn Homing.see(edit self, readings: [Cells]) fails ReadError {
   claim if fails { identical(self, old self) }
   claim if succeeds {
     @passes == old @passes + 1 and @correction == old @correction + @next_move
+  }
+
+  // A head that's on and reports a 1 in every sample fails the homing at once.
+  claim every head, reading in readings {
+    if succeeds and @off_head != head and every i in 0..@word_size + 3 { is_set(reading, i) } {
+      @status == :failed
+    }
   }
 
   if readings.size != @heads { fail :wrong_number_of_readings }
@@ -101,6 +110,7 @@ fn max_passes(reach: Size, word_size: WordSize) -> Int { 3 + 2 * reach / word_si
 pub spec fn Homing.is_for(self, layout: Layout, reach: Int) -> Bool {
   @word_size == layout.word_size()
     and @heads == layout.heads
+    and @off_head == layout.off_head
     and @reach == reach
     and @leading == layout.leading
     and @trailing == layout.trailing

@@ -1,6 +1,7 @@
 import sim
 import tasks
 import ./model { Fault }
+import ./run_code { DataBits }
 import ./tape { Tape }
 
 test "a homing, worked by hand" {
@@ -42,28 +43,47 @@ test "with no words, homing fails and undoes its moves" {
 }
 
 // Homes the tape with every choice of one slip or none for each pass. Choices that leave the tape
-// and the homing the same go on as one. A head that's off gets every cell wrong.
-fn expect_good_homings(layout: Layout, cells: [Bool], start: Int, reach: Int) {
+// and the homing the same go on as one. A head that's off gets every cell wrong. One that's `stuck`
+// reports those cells from the start of a pass onward, and every such pass is tried.
+fn expect_good_homings(
+  layout: Layout,
+  cells: [Bool],
+  start: Int,
+  reach: Int,
+  stuck: (Int, Cells)? = none,
+) {
   var choices: List<Fault> = [Fault { shift: 0, extra: 0 }]
   for shift in 0..layout.shifts_per_read() {
     choices.extend([Fault { shift, extra: 1 }, Fault { shift, extra: -1 }])
   }
 
-  // Each has where the tape would be without the homing's moves.
-  var pending: List<(Homing, Int)> = [(Homing.new(layout, reach), start)]
-  while pending.pop() is some((earlier, began)) {
+  // Each has where the tape would be without the homing's moves, and the head that has stuck.
+  var pending = List<(Homing, Int, (Int, Cells)?)>()
+  for now in [none, stuck] {
+    _ = pending.push_unique((Homing.new(layout, reach), start, now))
+  }
+
+  while pending.pop() is some((earlier, began, broken)) {
     for fault in choices {
       at = began + earlier.correction
       var readings =
         model.sweep(cells, at, layout.word_size() + 3, layout.heads, layout.spacing, [fault])
 
       if layout.off_head is some(head) { readings[head] = readings[head].bit_not() }
+      if broken is some((head, reported)) { readings[head] = reported }
       var homing = copy earlier
       homing.see(readings)
       expect homing.passes <= 5 + 2 * reach / layout.word_size()
       expect homing.correction == earlier.correction + homing.next_move
+      if broken is some((_, reported)) and reported != Cells {} {
+        expect (homing.status, homing.correction) == (:failed, 0)
+        continue
+      }
+
       match homing.status {
-        :needs_pass => _ = pending.push_unique((homing, began + fault.extra))
+        :needs_pass => {
+          for now in [broken, stuck] { _ = pending.push_unique((homing, began + fault.extra, now)) }
+        }
         :succeeded => expect (began + fault.extra + homing.correction).abs() <= fault.extra.abs()
         :failed => expect start.abs() > reach and homing.correction == 0
       }
@@ -153,4 +173,47 @@ test "three heads find the place though one reports only 0s, and a skip hides th
   homing = tape.home(layout, 100, [[], [], [Fault { shift, extra: 1 }]])
   expect (homing.status, homing.passes) == (:succeeded, 3)
   expect tape.offset.abs() <= 1
+}
+
+test "with three heads on, short words are never homed wrongly, whichever sticks and whenever" {
+  (data_bits, max_run, heads, spacing, off_head) =
+    each((1, 2, 3, 1, -1), (2, 3, 3, 12, -1), (1, 2, 4, 1, 0), (1, 3, 4, 1, 2))
+
+  var layout = Layout.new(data_bits, max_run, heads, spacing)
+  if off_head >= 0 { layout.switch_off_head(off_head) }
+  head = (off_head + each(1..=3)) % heads
+  reported = model.row(each("0", "1").repeat(layout.reading_size()))
+  (size, reach) = (each(1, 2), each(0, 4))
+  for data in 0..=layout.max_data() {
+    tape = Tape.new(layout, List.filled(size, data), 0)
+    for start in -15..=tape.cells.size + 15 {
+      expect_good_homings(layout, tape.cells, start, reach, (head, reported))
+    }
+  }
+}
+
+type Heads = Int where 3 <= it <= 5
+type Spacing = Int where 2 <= it <= 12
+
+test "with working heads and one slip a pass, the middle heads change nothing about a homing" (
+  data_bits: DataBits,
+  heads: Heads,
+  spacing: Spacing,
+  numbers: [u64; 2],
+  start: i8,
+  reach: u8,
+  drawn: List<(Bool, u16)>,
+) {
+  layout = Layout.new(data_bits, spacing, heads, spacing)
+  outer = Layout.new(data_bits, spacing, 2, (heads - 1) * spacing)
+  var faults = List<List<Fault>>()
+  for (is_skip, number) in drawn {
+    shift = Int(number) % layout.shifts_per_read()
+    faults.push([Fault { shift, extra: if is_skip { 1 } else { -1 } }])
+  }
+
+  var tape = Tape.new(layout, numbers.map(number => model.fit(number, data_bits)), start)
+  var twin = copy tape
+  expect tape.home(layout, reach, faults).status == twin.home(outer, reach, faults).status
+  expect tape == twin
 }

@@ -1,7 +1,7 @@
 // The package's main guarantees, as proofs. Its users can't import this file.
 
 import ./cells { Cells }
-import ./homing { Homing }
+import ./homing { Homing, HomingStatus }
 import ./layout { Layout, Mended, slip_is_mended }
 import ./repair { Pass }
 import ./track { Homed, Recovered, Slip, Track, drift }
@@ -153,6 +153,45 @@ pub fn recover_within_reach(
 pub spec fn are_single_slips(slips: [List<Slip>], layout: Layout) -> Bool {
   every own in slips {
     own.size <= 1 and every slip in own { is_shift_of_a_read(slip, layout) }
+  }
+}
+
+// A head that reports only 0s or only 1s, once a homing has made this many passes.
+pub data Stuck { head: Int, is_at_one: Bool, after_passes: Int }
+
+// Homes a track as README.md says to home a simulator of your own, with three or more heads on, one
+// of them stuck, and at most one slip in each pass.
+pub fn home_with_stuck_head(
+  edit track: Track,
+  reach: Int,
+  slips: [List<Slip>],
+  stuck: Stuck,
+) -> HomingStatus {
+  proved require track.layout.heads >= if track.layout.off_head is none { 3 } else { 4 }
+  proved require 0 <= stuck.head < track.layout.heads
+  proved require track.size() > 0 and 0 <= reach <= 1 << 56
+  proved require are_single_slips(slips, track.layout)
+
+  claim succeeds
+  claim terminates
+
+  // However far out it began, it never succeeds in the wrong place.
+  claim if succeeds and result == :succeeded { track.offset.abs() <= 1 }
+  claim if not stuck.is_at_one and (old track).offset.abs() <= reach {
+    succeeds and result == :succeeded
+  }
+
+  var homing = Homing.new(track.layout, reach)
+  loop {
+    track.shift(homing.next_move)
+    if homing.status != :needs_pass { return homing.status }
+    var readings = track.sense(0, slips.get(homing.passes) else [])
+    if homing.passes >= stuck.after_passes {
+      readings[stuck.head] =
+        cells.ones(if stuck.is_at_one { track.layout.reading_size() } else { 0 })
+    }
+
+    homing.see(readings)
   }
 }
 
