@@ -4,6 +4,8 @@
 None.
 
 ## Rules that must always hold
+Unless a rule says otherwise, every head that's on reads correctly.
+
 1. An encoded word never has a run longer than the limit that I chose.
 2. Starting in line, however many reads I make with at most one slip each, in any shift, every one returns exactly what I stored.
 3. Meanwhile no read leaves the track more than one cell out of line, and a read with no slip leaves it in line. Only a slip that comes after every head that's on has read the whole word may wait for the next read to be corrected.
@@ -19,6 +21,8 @@ None.
 13. What a head reports once it's off never changes an answer.
 14. Switching a head off changes no word, doesn't move the track, and doesn't change whether it's lost. If it's refused, nothing changes.
 15. A recovering read never returns data from a pass that it corrected by two cells. On a track that isn't lost and is at most one cell out, with at most one slip in each pass, it returns exactly what I stored, with no homing.
+16. With three or more heads on and at most one slip in each pass, a homing that succeeds ends at most one cell out of line, even if one head is stuck from the start of any pass onward. If it's stuck at 0, a homing within reach still succeeds.
+17. With any number of heads, a pass in which a head that's on reports a 1 in every sample fails a homing at once.
 
 ## Other rules
 - Every shift of a pass can slip, and no other can. Writing, moving to a word, a homing's moves and the corrective shift are exact.
@@ -28,6 +32,7 @@ None.
 - The track is blank beyond its ends. A track that's far out of line reads a neighbor's cells, or those blanks.
 - The run limit counts the start mark as part of the next cell's run, even if the two differ. So the first run after the mark is always shorter than the limit.
 - The spacing is judged against the run limit that was asked for, even if the words are too short to have so long a run.
+- A homing takes a head to be stuck at 1 by its `reading_size()` samples, whatever the reading's other bits are.
 - Slips that are left over after a call's last pass are ignored, even if their shift numbers are out of range.
 - A recovering read panics on a bad index, reach or count, even if it wouldn't have needed it.
 - A recovering read's count of homings includes those that failed, and its count of passes includes theirs and those of refused and discarded reads.

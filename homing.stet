@@ -2,13 +2,16 @@
 //
 // Words can all look alike, so the only landmark is where the track begins. A homing backs up until
 // the heads are over the blanks before the first word, and then steps forward until they see a 1.
-// That's the first word's start mark. A skip can hide it from one head, but not from two.
+// That's the first word's start mark. A skip can hide it from one head, but not from two. So with
+// three heads on, it's still seen if one of them is stuck at 0.
 //
 // No pass over the words is all blank, since it takes in a start mark or an end mark. So if the
 // first pass is blank, the heads are before the words or past them, and if they're past them, they
 // never see a 1. If it isn't blank, the track was out of reach, and the 1 could be any word's.
+//
+// Nor is any pass all 1s, since it takes in a blank. A head that says otherwise is stuck at 1.
 
-import ./cells { Cells, is_set }
+import ./cells { Cells, Place, is_set }
 import ./layout { Layout, ReadError }
 import ./run_code { WordSize }
 
@@ -22,9 +25,6 @@ pub type Homing {
   word_size: WordSize,
   heads: Int,
   off_head: Int?,
-  // The first and last heads that are on. No other's reading is looked at.
-  leading: Size,
-  trailing: Size,
   reach: Size,
   pub readonly status: HomingStatus = :needs_pass,
   // How many cells to move the track forward now, or back if it's negative. A homing that has ended
@@ -34,7 +34,7 @@ pub type Homing {
   pub readonly correction: Int,
   pub readonly passes: Int = 0,
 }
-  claim 0 <= @passes <= 3 + 2 * @reach / @word_size and @leading < @trailing < @heads
+  claim 0 <= @passes <= 3 + 2 * @reach / @word_size
   claim @correction.abs() <= 1 << 60
   claim if @status == :failed { @correction == 0 }
   claim if @status == :needs_pass {
@@ -56,8 +56,6 @@ pub fn Homing.new(layout: Layout, reach: Int) -> Homing {
     word_size: layout.word_size(),
     heads: layout.heads,
     off_head: layout.off_head,
-    leading: layout.leading,
-    trailing: layout.trailing,
     reach,
     next_move: back,
     correction: back,
@@ -79,20 +77,20 @@ pub fn Homing.see(edit self, readings: [Cells]) fails ReadError {
 
   // A head that's on and reports a 1 in every sample fails the homing at once.
   claim every head, reading in readings {
-    if succeeds and @off_head != head and every i in 0..@word_size + 3 { is_set(reading, i) } {
+    if succeeds and @off_head != head and is_all_ones(reading, @word_size + 3) {
       @status == :failed
     }
   }
 
   if readings.size != @heads { fail :wrong_number_of_readings }
-  blanks = readings[@leading].bit_or(readings[@trailing]).trailing_zeros()
+  blanks = fewest_blanks(readings, @off_head)
   is_blank = blanks >= @word_size + 3
   @passes += 1
   if is_blank and @passes < max_passes(@reach, @word_size) {
     // After a skip, a longer step could bring the start mark to the first sample, where a second
     // skip would hide it from every head.
     @next_move = @word_size + 1
-  } else if not is_blank and @passes > 1 {
+  } else if not is_blank and @passes > 1 and not has_all_ones(readings, @off_head, @word_size + 3) {
     @status = :succeeded
     @next_move = blanks - 1  // In line, one blank comes before the word.
   } else {
@@ -101,6 +99,36 @@ pub fn Homing.see(edit self, readings: [Cells]) fails ReadError {
   }
 
   @correction += @next_move
+}
+
+// How many samples came before the first 1 that any head that's on saw, or 128 if none saw one.
+pub fn fewest_blanks(readings: [Cells], off_head: Int?) -> Place {
+  claim every head, reading in readings { off_head == head or result <= reading.trailing_zeros() }
+  claim result == 128
+    or any head, reading in readings { off_head != head and result == reading.trailing_zeros() }
+
+  var fewest = 128
+  for head, reading in readings {
+    if off_head != head { fewest = min(fewest, reading.trailing_zeros()) }
+  }
+
+  fewest
+}
+
+// Whether a head that's on reported a 1 in each of its `size` samples.
+fn has_all_ones(readings: [Cells], off_head: Int?, size: Place) -> Bool {
+  claim result == any head, reading in readings { off_head != head and is_all_ones(reading, size) }
+
+  for head, reading in readings {
+    proof cells.first_blank_cell(reading)
+    if off_head != head and reading.bit_not().trailing_zeros() >= size { return true }
+  }
+
+  false
+}
+
+pub spec fn is_all_ones(reading: Cells, size: Int) -> Bool {
+  every i in 0..size { is_set(reading, i) }
 }
 
 // This many reach the start mark from the far end of the reach, even if each loses a cell to a
@@ -112,6 +140,4 @@ pub spec fn Homing.is_for(self, layout: Layout, reach: Int) -> Bool {
     and @heads == layout.heads
     and @off_head == layout.off_head
     and @reach == reach
-    and @leading == layout.leading
-    and @trailing == layout.trailing
 }

@@ -1,10 +1,10 @@
 // The package's main guarantees, as proofs. Its users can't import this file.
 
 import ./cells { Cells }
-import ./homing { Homing, HomingStatus }
+import ./homing { Homing, HomingStatus, is_all_ones }
 import ./layout { Layout, Mended, slip_is_mended }
 import ./repair { Pass }
-import ./track { Homed, Recovered, Slip, Track, drift }
+import ./track { Homed, Recovered, Slip, Track, drift, first_mark_is_seen, is_on_course }
 
 pub type Use = write(Int, u64) | read(Int) | read_with_slip(Int, Slip) | switch_off(Int)
 
@@ -181,14 +181,41 @@ pub fn home_with_stuck_head(
     succeeds and result == :succeeded
   }
 
+  spec before = track
   var homing = Homing.new(track.layout, reach)
   loop {
+    invariant homing.is_for(track.layout, reach)
+      and (homing.passes > 0 or homing.status == :needs_pass)
+    invariant track.is_moved(before, track.offset - before.offset)
+    invariant (stuck.is_at_one and homing.status == :failed)
+      or is_on_course(
+        homing,
+        track.offset + homing.next_move - homing.correction,
+        before,
+        reach,
+        slips,
+      )
+    decreases 3 + 2 * reach / before.layout.word_size() - homing.passes
+
     track.shift(homing.next_move)
     if homing.status != :needs_pass { return homing.status }
-    var readings = track.sense(0, slips.get(homing.passes) else [])
-    if homing.passes >= stuck.after_passes {
-      readings[stuck.head] =
-        cells.ones(if stuck.is_at_one { track.layout.reading_size() } else { 0 })
+    own = slips.get(homing.passes) else []
+    spec earlier = track
+    var readings = track.sense(0, own)
+    is_stuck = homing.passes >= stuck.after_passes
+    if is_stuck {
+      readings[stuck.head] = if stuck.is_at_one {
+        cells.ones(track.layout.reading_size())
+      } else {
+        Cells {}
+      }
+    }
+
+    proof if is_stuck and stuck.is_at_one and track.layout.off_head != stuck.head {
+      cells.ones_cells(track.layout.reading_size())
+      prove is_all_ones(readings[stuck.head], track.layout.reading_size())
+    } else {
+      first_mark_is_seen(earlier, 0, own, readings, if is_stuck { stuck.head } else { none })
     }
 
     homing.see(readings)

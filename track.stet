@@ -9,7 +9,7 @@ part proofs/track, proofs/homing
 
 import u128
 import ./cells { Cells, is_set }
-import ./homing { Homing, max_reach }
+import ./homing { Homing, fewest_blanks, is_all_ones, max_reach }
 import ./layout { Layout, Mended, ReadError, SwitchError, TooWide, slip_is_mended }
 import ./repair { Pass }
 
@@ -226,7 +226,7 @@ pub fn Track.home(edit self, reach: Int, slips: [List<Slip>] = []) -> Homed fail
     invariant Track.sweep.calls.size == homing.passes
     invariant @size() > 0 or homing.status != :succeeded
     invariant if slip_once_each(slips, 0) and @size() > 0 {
-      @is_on_course(homing, before.offset, reach, slips)
+      is_on_course(homing, @offset, before, reach, slips)
     }
 
     decreases most_passes - homing.passes
@@ -238,7 +238,7 @@ pub fn Track.home(edit self, reach: Int, slips: [List<Slip>] = []) -> Homed fail
 
     spec earlier = self
     readings = @sweep(0, homing.correction, own)
-    proof first_mark_is_seen(earlier, homing.correction, own, readings)
+    proof first_mark_is_seen(earlier, homing.correction, own, readings, silent: none)
     homing.see(readings) catch _ { panic("a pass gives one reading for each head") }
   }
 

@@ -138,12 +138,22 @@ proof fn greater_half(lower: u64, upper: u64, place: Int) {
   claim (upper >> place) & 1 == 1 by bits
 }
 
-pub proof fn first_cell_of_either(a: Cells, b: Cells) {
-  spec at = a.bit_or(b).trailing_zeros()
+pub proof fn first_set_cell(row: Cells) {
+  spec at = row.trailing_zeros()
 
   claim every i in 0..128 {
-    if i < at { not is_set(a, i) and not is_set(b, i) }
+    if i < at { not is_set(row, i) }
   } by bits
 
-  claim at == 128 or (0 <= at < 128 and (is_set(a, at) or is_set(b, at))) by bits
+  claim at == 128 or (0 <= at < 128 and is_set(row, at)) by bits
+}
+
+pub proof fn first_blank_cell(row: Cells) {
+  spec at = row.bit_not().trailing_zeros()
+
+  claim every i in 0..128 {
+    if i < at { is_set(row, i) }
+  } by bits
+
+  claim at == 128 or (0 <= at < 128 and not is_set(row, at)) by bits
 }

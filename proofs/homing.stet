@@ -6,19 +6,21 @@ part of track
 // The place of the last word's end mark.
 spec fn Track.last_mark(self) -> Int { @slots.size * (@layout.word_size() + 3) - 3 }
 
-// What holds of a homing that began `start` cells ahead, as long as no pass slips twice.
-spec fn Track.is_on_course(
-  self,
+// What holds of a homing that began on this track, as long as no pass slips twice. Without its
+// moves, the track would now be `offset` cells ahead.
+pub spec fn is_on_course(
   homing: Homing,
-  start: Int,
+  offset: Int,
+  track: Track,
   reach: Int,
   slips: [List<Slip>],
 ) -> Bool {
-  place = @offset + homing.correction
+  start = track.offset
+  place = offset + homing.correction
   match homing.status {
     // After a blank pass, the next begins before the first mark or well past the last.
-    :needs_pass => (homing.passes == 0 or place <= 0 or place > @last_mark() + 1)
-      and (start.abs() > reach or (place <= 0 and (@offset - start).abs() <= homing.passes))
+    :needs_pass => (homing.passes == 0 or place <= 0 or place > track.last_mark() + 1)
+      and (start.abs() > reach or (place <= 0 and (offset - start).abs() <= homing.passes))
     :succeeded => place.abs()
       <= if 0 < homing.passes <= slips.size { slips[homing.passes - 1].size } else { 0 }
     :failed => start.abs() > reach
@@ -65,24 +67,68 @@ proof fn next_mark_is_near(track: Track, place: Int) {
   )
 }
 
-// What the first 1 that the leading or trailing head sees says about where a pass began.
-proof fn first_mark_is_seen(track: Track, ahead: Int, slips: [Slip], readings: [Cells]) {
+// A slip moves a head by one cell at most, so it still reads one of the three blanks between words.
+proof fn blank_is_seen(track: Track, ahead: Int, slips: [Slip], reading: Cells, delay: Int) {
+  spec size = track.layout.word_size() + 3
+  spec slot = (track.offset + ahead).floor_div(size)
+  spec at = size - 1 - (track.offset + ahead).floor_mod(size)
+
+  require slips.size <= 1, track.is_reading(reading, 0, ahead, slips, delay)
+
+  claim not is_all_ones(reading, size)
+
+  cell_is_in_a_slot(track, 0, slot, size - 2)
+  cell_is_in_a_slot(track, 0, slot, size - 1)
+  cell_is_in_a_slot(track, 0, slot + 1, 0)
+  slot_holds_its_word(track, slot)
+  slot_holds_its_word(track, slot + 1)
+  prove drift(slips, delay + at).abs() <= 1
+  prove not is_set(reading, at)
+}
+
+// The first head from this one on that's neither off nor silent.
+spec fn working_head(layout: Layout, silent: Int?, from: Int) -> Int {
+  if layout.off_head != from and silent != from { return from }
+  if layout.off_head != from + 1 and silent != from + 1 { from + 1 } else { from + 2 }
+}
+
+// What the first 1 that any head sees says about where a pass began. If three or more heads are on,
+// one may be `silent`, and report only 0s.
+pub proof fn first_mark_is_seen(
+  track: Track,
+  ahead: Int,
+  slips: [Slip],
+  readings: [Cells],
+  silent: Int?,
+) {
   spec layout = track.layout
   spec size = layout.word_size() + 3
   spec place = track.offset + ahead
   spec extra = drift(slips, Int.max_value())
-  spec leading = readings[layout.leading]
-  spec trailing = readings[layout.trailing]
-  spec blanks = leading.bit_or(trailing).trailing_zeros()
+  spec blanks = fewest_blanks(readings, layout.off_head)
 
-  require readings.size == layout.heads
-  require every slip in slips { slip.shift_number() < layout.shifts_per_read() }
+  require readings.size == layout.heads <= 1 << 48
+  require silent is none or layout.heads >= if layout.off_head is none { 3 } else { 4 }
   require every head, reading in readings {
-    track.is_reading(reading, 0, ahead, slips, head * layout.spacing)
+    layout.off_head == head
+      or if silent == head {
+        reading == u128.zero
+      } else {
+        track.is_reading(reading, 0, ahead, slips, head * layout.spacing)
+      }
   }
 
   claim track.slots.size > 0 or blanks >= size
   claim if slips.size <= 1 { extra.abs() <= slips.size }
+  claim every head, reading in readings {
+    if slips.size <= 1 and layout.off_head != head { not is_all_ones(reading, size) }
+  } by {
+    cells.first_set_cell(reading)
+    if slips.size <= 1 and layout.off_head != head and silent != head {
+      blank_is_seen(track, ahead, slips, reading, head * layout.spacing)
+    }
+  }
+
   claim if slips.size <= 1 and track.slots.size > 0 {
     if blanks >= size {
       place + extra + size - 2 <= 0 or place >= track.last_mark()
@@ -92,24 +138,42 @@ proof fn first_mark_is_seen(track: Track, ahead: Int, slips: [Slip], readings: [
     }
   }
 
-  prove track.is_reading(leading, 0, ahead, slips, layout.leading * layout.spacing)
-  prove track.is_reading(trailing, 0, ahead, slips, layout.trailing * layout.spacing)
   ends_are_blank(track)
-  cells.first_cell_of_either(leading, trailing)
-  if slips.size <= 1 and track.slots.size > 0 {
-    spec shift = if slips is [slip] { slip.shift_number() } else { 0 }
-    prove every time: Int {
+  spec shift = if slips is [slip] { slip.shift_number() } else { 0 }
+  prove every time: Int {
+    if slips.size <= 1 {
       drift(slips, time) == if time < shift { 0 } else { extra }
     }
+  }
 
-    if place < track.last_mark() {
-      next_mark_is_near(track, place)
+  // No head sees a 1 that isn't there.
+  prove every head, reading in readings {
+    if layout.off_head != head and reading.trailing_zeros() == blanks < size {
+      track.slots.size > 0
+        and (slips.size > 1
+          or track.cell(0, place + blanks)
+          or track.cell(0, place + blanks + extra))
+    }
+  } by {
+    cells.first_set_cell(reading)
+  }
 
-      // If the leading head skips this mark, the trailing head has slipped before it.
-      spec at = track.next_mark(place) - place
-      prove if at < size + min(extra, 0) {
-        is_set(leading, at) or is_set(leading, at - extra) or is_set(trailing, at - extra)
-      }
+  if slips.size <= 1 and track.slots.size > 0 and place < track.last_mark() {
+    spec first = working_head(layout, silent, 0)
+    spec second = working_head(layout, silent, first + 1)
+    prove second < layout.heads and first * layout.spacing < second * layout.spacing
+    prove track.is_reading(readings[first], 0, ahead, slips, first * layout.spacing)
+    prove track.is_reading(readings[second], 0, ahead, slips, second * layout.spacing)
+    cells.first_set_cell(readings[first])
+    cells.first_set_cell(readings[second])
+    next_mark_is_near(track, place)
+
+    // If one head skips this mark, the next has slipped before it.
+    spec at = track.next_mark(place) - place
+    prove if at < size + min(extra, 0) {
+      is_set(readings[first], at)
+        or is_set(readings[first], at - extra)
+        or is_set(readings[second], at - extra)
     }
   }
 }
