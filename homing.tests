@@ -217,3 +217,18 @@ test "with working heads and one slip a pass, the middle heads change nothing ab
   expect tape.home(layout, reach, faults).status == twin.home(outer, reach, faults).status
   expect tape == twin
 }
+
+test "one of only two heads that's stuck at 0 can still mislead a homing, as README.md says" {
+  layout = Layout.new(64, 6, 2, 6)
+  var tape = Tape.new(layout, [15], 0)
+  tape.stuck = (0, Cells {})
+  homing = tape.home(layout, 100, [[], [], [Fault { shift: 41, extra: 1 }]])
+  expect (homing.status, tape.offset) == (:succeeded, 6)
+}
+
+test "so can a head that sticks at 1 partway through a pass" {
+  layout = Layout.new(64, 6, 3, 6)
+  var tape = tape_that_sticks(layout, 0)
+  tape.stuck = (0, model.row("0".repeat(10) + "1".repeat(60)))
+  expect (tape.home(layout, 100).status, tape.offset) == (:succeeded, -163)
+}
