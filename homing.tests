@@ -232,3 +232,14 @@ test "so can a head that sticks at 1 partway through a pass" {
   tape.stuck = (0, model.row("0".repeat(10) + "1".repeat(60)))
   expect (tape.home(layout, 100).status, tape.offset) == (:succeeded, -163)
 }
+
+test "a homing that's under way ignores a head once it's switched off" {
+  var layout = Layout.new(64, 6, 3, 6)
+  head = each(0..3)
+  var tape = tape_that_sticks(layout, head), homing = Homing.new(layout, 100)
+  tape.step(edit homing, layout)
+  layout.switch_off_head(head)
+  tape.finish(edit homing, layout)
+  expect (homing.status, homing.correction, homing.passes) == (:succeeded, 70, 4)
+  expect tape.offset == 0
+}

@@ -33,14 +33,20 @@ fn Tape.pass(edit self, layout: Layout, index: Int, faults: [Fault]) -> List<Cel
 // Homes the tape as README.md says to, with a list of faults for each pass.
 pub fn Tape.home(edit self, layout: Layout, reach: Int, faults: [List<Fault>] = []) -> Homing {
   var homing = Homing.new(layout, reach)
-  loop {
-    @offset += homing.next_move
-    if homing.status != :needs_pass { break }
-    homing.see(@pass(layout, 0, faults.get(homing.passes) else []))
-  }
-
-  @is_lost = homing.status == :failed
+  @finish(edit homing, layout, faults)
   homing
+}
+
+// Makes a homing's next move and pass.
+pub fn Tape.step(edit self, edit homing: Homing, layout: Layout, faults: [List<Fault>] = []) {
+  @offset += homing.next_move
+  homing.see(@pass(layout, 0, faults.get(homing.passes) else []))
+}
+
+pub fn Tape.finish(edit self, edit homing: Homing, layout: Layout, faults: [List<Fault>] = []) {
+  while homing.status == :needs_pass { @step(edit homing, layout, faults) }
+  @offset += homing.next_move
+  @is_lost = homing.status == :failed
 }
 
 // What a recovering read did. It has no data if it failed.
