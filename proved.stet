@@ -242,24 +242,29 @@ pub fn mending_ignores_off_head(layout: Layout, readings: [Cells], others: [Cell
   layout.mend(others) == mended
 }
 
-// Nor does it change anything about a homing, however many passes that has made.
-pub fn homing_ignores_off_head(
-  layout: Layout,
-  reach: Int,
-  passes: [(List<Cells>, List<Cells>)],
-) -> Bool {
+// A pass has each head's reading, and another that the head that's off might have given.
+pub type HomingStep = pass(List<Cells>, Cells) | switch_off(Int)
+
+// Nor does it change anything about a homing, whenever that head was switched off.
+pub fn homing_ignores_off_head(take layout: Layout, reach: Int, steps: [HomingStep]) -> Bool {
   proved require 0 <= reach <= 1 << 56
-  proved require every pass in passes { agree_where_on(layout, pass.0, pass.1) }
 
   claim result
 
   var homing = Homing.new(layout, reach), twin = Homing.new(layout, reach)
-  for (readings, others) in passes {
+  for step in steps {
     invariant identical(homing, twin) and homing.is_for(layout, reach)
 
-    if homing.status != :needs_pass { break }
-    homing.see(readings) catch _ {}
-    twin.see(others) catch _ {}
+    match step {
+      :switch_off(head) => layout.switch_off_head(head) catch _ {}
+      :pass(readings, reported) => {
+        if homing.status != :needs_pass { continue }
+        var others = copy readings
+        if layout.off_head is some(head) and head < others.size { others[head] = reported }
+        homing.see(readings) catch _ {}
+        twin.see(others) catch _ {}
+      }
+    }
   }
 
   homing == twin
