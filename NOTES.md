@@ -19,7 +19,7 @@ Unless a rule says otherwise, every head that's on reads correctly.
 11. Any refused read or failed homing makes the track lost, as does a recovering read's second correction of two cells in a row, and only a successful homing ends that. Plain reads answer the same, and as fast, whether it's lost or not.
 12. A recovering read never gives data that it read while the track was lost. On a lost track within reach, with a homing left and at most one slip in each pass from then on, it returns exactly what I stored.
 13. What a head reports once it's off never changes an answer.
-14. Switching a head off changes no word, doesn't move the track, and doesn't change whether it's lost. If it's refused, nothing changes.
+14. Switching a head off changes no word, doesn't move the track, and doesn't change whether it's lost. A homing keeps the moves and passes that it has made. If it's refused, nothing changes.
 15. A recovering read never returns data from a pass that it corrected by two cells. On a track that isn't lost and is at most one cell out, with at most one slip in each pass, it returns exactly what I stored, with no homing.
 16. With three or more heads on and at most one slip in each pass, a homing that succeeds ends at most one cell out of line, even if one head is stuck from the start of any pass onward. If it's stuck at 0, a homing within reach still succeeds.
 17. With any number of heads, a pass in which a head that's on reports a 1 in every sample fails a homing at once.
@@ -36,4 +36,5 @@ Unless a rule says otherwise, every head that's on reads correctly.
 - Slips that are left over after a call's last pass are ignored, even if their shift numbers are out of range.
 - A recovering read panics on a bad index, reach or count, even if it wouldn't have needed it.
 - A recovering read's count of homings includes those that failed, and its count of passes includes theirs and those of refused and discarded reads.
+- A head can be switched off for a homing that has ended, which leaves its answer as it was.
 - If there are several reasons not to switch a head off, the error gives the first of these: there's no such head, there are only two, one is off already, or the others are too close together.

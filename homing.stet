@@ -12,7 +12,7 @@
 // Nor is any pass all 1s, since it takes in a blank. A head that says otherwise is stuck at 1.
 
 import ./cells { Cells, Place, is_set }
-import ./layout { Layout, ReadError }
+import ./layout { Layout, ReadError, SwitchError, switch_refusal }
 import ./run_code { WordSize }
 
 pub const max_reach = 1 << 56
@@ -22,9 +22,13 @@ pub type HomingStatus = needs_pass | succeeded | failed
 // A homing in progress. Make its `next_move`, and then, if it needs a pass, sweep the track as a
 // read of word 0 would and give it the readings. Repeat that until it has succeeded or failed.
 pub type Homing {
+  // These are from the layout, whose tables are too large to copy for each homing.
   word_size: WordSize,
+  max_run: Int,
   heads: Int,
-  off_head: Int?,
+  spacing: Size,
+  // The head that this homing ignores, if any.
+  pub readonly off_head: Int?,
   reach: Size,
   pub readonly status: HomingStatus = :needs_pass,
   // How many cells to move the track forward now, or back if it's negative. A homing that has ended
@@ -54,7 +58,9 @@ pub fn Homing.new(layout: Layout, reach: Int) -> Homing {
   back = -(reach + layout.reading_size())
   Homing {
     word_size: layout.word_size(),
+    max_run: layout.max_run(),
     heads: layout.heads,
+    spacing: layout.spacing,
     off_head: layout.off_head,
     reach,
     next_move: back,
@@ -101,6 +107,16 @@ pub fn Homing.see(edit self, readings: [Cells]) fails ReadError {
   @correction += @next_move
 }
 
+// Ignores a head from now on, and keeps the moves and passes that have been made. It fails just as
+// `Layout.switch_off_head` does, and then changes nothing.
+pub fn Homing.switch_off_head(edit self, head: Int) fails SwitchError {
+  claim never panics
+  claim identical(self, if succeeds { Homing { ..old self, off_head: head } } else { old self })
+
+  if switch_refusal(head, @heads, @spacing, @max_run, @off_head) is some(error) { fail error }
+  @off_head = head
+}
+
 // How many samples came before the first 1 that any head that's on saw, or 128 if none saw one.
 pub fn fewest_blanks(readings: [Cells], off_head: Int?) -> Place {
   claim every head, reading in readings { off_head == head or result <= reading.trailing_zeros() }
@@ -137,7 +153,9 @@ fn max_passes(reach: Size, word_size: WordSize) -> Int { 3 + 2 * reach / word_si
 
 pub spec fn Homing.is_for(self, layout: Layout, reach: Int) -> Bool {
   @word_size == layout.word_size()
+    and @max_run == layout.max_run()
     and @heads == layout.heads
+    and @spacing == layout.spacing
     and @off_head == layout.off_head
     and @reach == reach
 }

@@ -234,12 +234,55 @@ test "so can a head that sticks at 1 partway through a pass" {
 }
 
 test "a homing that's under way ignores a head once it's switched off" {
-  var layout = Layout.new(64, 6, 3, 6)
+  layout = Layout.new(64, 6, 3, 6)
   head = each(0..3)
   var tape = tape_that_sticks(layout, head), homing = Homing.new(layout, 100)
   tape.step(edit homing, layout)
-  layout.switch_off_head(head)
+  homing.switch_off_head(head)
   tape.finish(edit homing, layout)
   expect (homing.status, homing.correction, homing.passes) == (:succeeded, 70, 4)
   expect tape.offset == 0
+}
+
+// Expects a refusal that changes nothing.
+fn expect_refusal(edit homing: Homing, head: Int, reason: SwitchError) {
+  before = homing
+  expect homing.switch_off_head(head) fails error and error == reason
+  expect homing == before
+}
+
+test "a homing refuses to switch off a head that it can't, and goes on" {
+  (heads, spacing) = each((3, 6), (3, 3), (2, 6))
+  layout = Layout.new(64, 6, heads, spacing)
+  var tape = Tape.new(layout, List.filled(10, u64(0)), -70), homing = Homing.new(layout, 100)
+  tape.step(edit homing, layout)
+  expect_refusal(edit homing, each(-1, 3), :no_such_head)
+  if heads == 2 {
+    expect_refusal(edit homing, each(0, 1), :only_two_heads)
+  } else if spacing == 3 {
+    expect_refusal(edit homing, each(0, 2), :others_too_close)
+  } else {
+    homing.switch_off_head(1)
+    expect_refusal(edit homing, each(0, 1), :one_already_off)
+  }
+
+  tape.finish(edit homing, layout)
+  expect (homing.status, homing.correction, tape.offset) == (:succeeded, 70, 0)
+}
+
+test "a head that was off when a homing began counts as the one that's off" {
+  var layout = Layout.new(64, 6, 4, 6)
+  layout.switch_off_head(2)
+  var homing = Homing.new(layout, 100)
+  expect homing.off_head == 2
+  expect_refusal(edit homing, each(0..4), :one_already_off)
+}
+
+test "switching a head off leaves a homing's answer as it was, once it has ended" {
+  layout = Layout.new(64, 6, 3, 6)
+  var tape = Tape.new(layout, [0], each(-70, 1000))
+  var homing = tape.home(layout, 100)
+  before = homing
+  homing.switch_off_head(0)
+  expect homing == Homing { ..before, off_head: 0 }
 }

@@ -155,15 +155,26 @@ pub fn Layout.switch_off_head(edit self, head: Int) fails SwitchError {
   claim if fails :one_already_off { before.off_head is not none }
   claim if fails :others_too_close { @span_without(head) < @max_run() }
 
-  if not 0 <= head < @heads { fail :no_such_head }
-  if @heads == 2 { fail :only_two_heads }
-  if @off_head is not none { fail :one_already_off }
-  leading = if head == 0 { 1 } else { 0 }
-  trailing = if head == @heads - 1 { head - 1 } else { @heads - 1 }
-  if (trailing - leading) * @spacing < @code.max_run { fail :others_too_close }
+  if switch_refusal(head, @heads, @spacing, @code.max_run, @off_head) is some(error) { fail error }
   @off_head = head
-  @leading = leading
-  @trailing = trailing
+  @leading = if head == 0 { 1 } else { 0 }
+  @trailing = if head == @heads - 1 { head - 1 } else { @heads - 1 }
+}
+
+// Why a head can't be switched off, in a Layout or a Homing that has these fields.
+pub fn switch_refusal(
+  head: Int,
+  heads: Int,
+  spacing: Size,
+  max_run: Int,
+  off_head: Int?,
+) -> SwitchError? {
+  if not 0 <= head < heads { return :no_such_head }
+  if heads == 2 { return :only_two_heads }
+  if off_head is not none { return :one_already_off }
+  gaps = if head == 0 or head == heads - 1 { heads - 2 } else { heads - 1 }
+  if i128(gaps) * spacing < max_run { return :others_too_close }
+  none
 }
 
 // The conditions that README.md gives for switching a head off.

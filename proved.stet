@@ -2,7 +2,7 @@
 
 import ./cells { Cells }
 import ./homing { Homing, HomingStatus, is_all_ones }
-import ./layout { Layout, Mended, slip_is_mended }
+import ./layout { Layout, Mended, SwitchError, slip_is_mended }
 import ./repair { Pass }
 import ./track { Homed, Recovered, Slip, Track, drift, first_mark_is_seen, is_on_course }
 
@@ -245,7 +245,8 @@ pub fn mending_ignores_off_head(layout: Layout, readings: [Cells], others: [Cell
 // A pass has each head's reading, and another that the head that's off might have given.
 pub type HomingStep = pass(List<Cells>, Cells) | switch_off(Int)
 
-// Nor does it change anything about a homing, whenever that head was switched off.
+// Nor does it change anything about a homing, whenever that head was switched off. A homing
+// refuses to switch one off just when its layout would, and with the same error.
 pub fn homing_ignores_off_head(take layout: Layout, reach: Int, steps: [HomingStep]) -> Bool {
   proved require 0 <= reach <= 1 << 56
 
@@ -256,7 +257,24 @@ pub fn homing_ignores_off_head(take layout: Layout, reach: Int, steps: [HomingSt
     invariant identical(homing, twin) and homing.is_for(layout, reach)
 
     match step {
-      :switch_off(head) => layout.switch_off_head(head) catch _ {}
+      :switch_off(head) => {
+        expected: SwitchError? = {
+          layout.switch_off_head(head)
+          none
+        } catch error {
+          error
+        }
+
+        refusal: SwitchError? = {
+          homing.switch_off_head(head)
+          none
+        } catch error {
+          error
+        }
+
+        if refusal != expected { return false }
+        twin.switch_off_head(head) catch _ {}
+      }
       :pass(readings, reported) => {
         if homing.status != :needs_pass { continue }
         var others = copy readings
