@@ -4,7 +4,7 @@ import ./cells { Cells }
 import ./homing { Homing, HomingStatus, is_all_ones }
 import ./layout { Layout, Mended, SwitchError, slip_is_mended }
 import ./repair { Pass }
-import ./track { Homed, Recovered, Slip, Track, drift, first_mark_is_seen, is_on_course }
+import ./track { Homed, Recovered, Slip, Track, drift, first_mark_is_seen }
 
 pub type Use = write(Int, u64) | read(Int) | read_with_slip(Int, Slip) | switch_off(Int)
 
@@ -156,11 +156,12 @@ pub spec fn are_single_slips(slips: [List<Slip>], layout: Layout) -> Bool {
   }
 }
 
-// A head that reports only 0s or only 1s, once a homing has made this many passes.
-pub data Stuck { head: Int, is_at_one: Bool, after_passes: Int }
+// A head that reports only 0s or only 1s once a homing has made `after` passes, and may be switched
+// off once it has made `off_after`.
+pub data Stuck { head: Int, is_at_one: Bool, after: Size, off_after: Size? }
 
-// Homes a track as README.md says to home a simulator of your own, with three or more heads on, one
-// of them stuck, and at most one slip in each pass.
+// Homes a track as README.md says to home a simulator of your own. It begins with three or more
+// heads on, one of them sticks, and there's at most one slip in each pass.
 pub fn home_with_stuck_head(
   edit track: Track,
   reach: Int,
@@ -172,50 +173,67 @@ pub fn home_with_stuck_head(
   proved require track.size() > 0 and 0 <= reach <= 1 << 56
   proved require are_single_slips(slips, track.layout)
 
+  spec before = old track
+  spec is_off_in_time = stuck.off_after is some(passes)
+    and passes <= stuck.after
+    and before.layout.can_spare(stuck.head)
+  spec is_harmless = not stuck.is_at_one or is_off_in_time
+
   claim succeeds
   claim terminates
 
   // However far out it began, it never succeeds in the wrong place.
   claim if succeeds and result == :succeeded { track.offset.abs() <= 1 }
-  claim if not stuck.is_at_one and (old track).offset.abs() <= reach {
-    succeeds and result == :succeeded
-  }
+  claim if is_harmless and before.offset.abs() <= reach { succeeds and result == :succeeded }
 
-  spec before = track
   var homing = Homing.new(track.layout, reach)
   loop {
     invariant homing.is_for(track.layout, reach)
       and (homing.passes > 0 or homing.status == :needs_pass)
-    invariant track.is_moved(before, track.offset - before.offset)
-    invariant (stuck.is_at_one and homing.status == :failed)
-      or is_on_course(
+
+    invariant track.size() > 0 and track.layout.is_built_like(before.layout)
+    invariant if before.layout.can_spare(stuck.head)
+        and stuck.off_after is some(passes)
+        and passes < homing.passes {
+      track.layout.off_head == stuck.head
+    } else {
+      identical(track.layout, before.layout)
+    }
+
+    invariant (not is_harmless and homing.status == :failed)
+      or track.is_on_course(
         homing,
-        track.offset + homing.next_move - homing.correction,
-        before,
+        before.offset,
+        homing.correction - homing.next_move,
         reach,
         slips,
       )
+
     decreases 3 + 2 * reach / before.layout.word_size() - homing.passes
 
     track.shift(homing.next_move)
     if homing.status != :needs_pass { return homing.status }
+    if stuck.off_after == homing.passes {
+      track.switch_off_head(stuck.head) catch _ {}
+      homing.switch_off_head(stuck.head) catch _ {}
+    }
+
     own = slips.get(homing.passes) else []
     spec earlier = track
     var readings = track.sense(0, own)
-    is_stuck = homing.passes >= stuck.after_passes
-    if is_stuck {
-      readings[stuck.head] = if stuck.is_at_one {
-        cells.ones(track.layout.reading_size())
-      } else {
-        Cells {}
-      }
+    size = track.layout.reading_size()
+    has_stuck = homing.passes >= stuck.after
+    if has_stuck {
+      readings[stuck.head] = if stuck.is_at_one { cells.ones(size) } else { Cells {} }
     }
 
-    proof if is_stuck and stuck.is_at_one and track.layout.off_head != stuck.head {
-      cells.ones_cells(track.layout.reading_size())
-      prove is_all_ones(readings[stuck.head], track.layout.reading_size())
+    proof if not has_stuck or homing.off_head == stuck.head {
+      first_mark_is_seen(earlier, 0, own, readings, silent: none)
+    } else if stuck.is_at_one {
+      cells.ones_cells(size)
+      prove is_all_ones(readings[stuck.head], size)
     } else {
-      first_mark_is_seen(earlier, 0, own, readings, if is_stuck { stuck.head } else { none })
+      first_mark_is_seen(earlier, 0, own, readings, silent: stuck.head)
     }
 
     homing.see(readings)

@@ -226,7 +226,7 @@ pub fn Track.home(edit self, reach: Int, slips: [List<Slip>] = []) -> Homed fail
     invariant Track.sweep.calls.size == homing.passes
     invariant @size() > 0 or homing.status != :succeeded
     invariant if slip_once_each(slips, 0) and @size() > 0 {
-      is_on_course(homing, @offset, before, reach, slips)
+      @is_on_course(homing, before.offset, 0, reach, slips)
     }
 
     decreases most_passes - homing.passes
@@ -336,7 +336,10 @@ pub fn Track.read_recovering(
       homings == 0 and (not has_discarded or (astray == 2 and @offset == 0))
     }
 
-    invariant homings > 1 or correction.abs() <= (1 << 60) + 4 + 2 * Int(has_discarded)
+    // Neither sum can overflow before a second homing, which `recover_within_reach` relies on.
+    invariant homings > 1
+      or (correction.abs() <= (1 << 60) + 4 + 2 * Int(has_discarded)
+        and passes <= (1 << 60) + Int(has_discarded))
     decreases 2 * (max_homings - homings) + 1 - Int(has_discarded)
 
     if not @is_lost {

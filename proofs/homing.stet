@@ -6,20 +6,21 @@ part of track
 // The place of the last word's end mark.
 spec fn Track.last_mark(self) -> Int { @slots.size * (@layout.word_size() + 3) - 3 }
 
-// What holds of a homing that began on this track, as long as no pass slips twice. Without its
-// moves, the track would now be `offset` cells ahead.
-pub spec fn is_on_course(
+// What holds of a homing that began `start` cells ahead, as long as no pass slips twice. The track
+// has made `moved` cells of its moves.
+pub spec fn Track.is_on_course(
+  self,
   homing: Homing,
-  offset: Int,
-  track: Track,
+  start: Int,
+  moved: Int,
   reach: Int,
   slips: [List<Slip>],
 ) -> Bool {
-  start = track.offset
+  offset = @offset - moved
   place = offset + homing.correction
   match homing.status {
     // After a blank pass, the next begins before the first mark or well past the last.
-    :needs_pass => (homing.passes == 0 or place <= 0 or place > track.last_mark() + 1)
+    :needs_pass => (homing.passes == 0 or place <= 0 or place > @last_mark() + 1)
       and (start.abs() > reach or (place <= 0 and (offset - start).abs() <= homing.passes))
     :succeeded => place.abs()
       <= if 0 < homing.passes <= slips.size { slips[homing.passes - 1].size } else { 0 }
