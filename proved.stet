@@ -120,6 +120,45 @@ pub fn mend_one_slip(
   layout.mend(readings)
 }
 
+// If a head could be switched off, then even while it's on, nothing that it reports can make that
+// data wrong. At worst the read is refused.
+pub fn mend_with_misreading_head(
+  layout: Layout,
+  pass: Pass,
+  data: u64,
+  readings: [Cells],
+  shift: Int,
+  head: Int,
+) -> Mended {
+  proved require layout.can_spare(head)
+  proved require data <= layout.max_data() and layout.encode(data) == pass.word
+  proved require pass.size == layout.reading_size() and readings.size == layout.heads
+  proved require 0 <= shift < layout.shifts_per_read()
+    and pass.gives(readings, layout.spacing, head, shift)
+
+  claim if succeeds { result.data == data }
+
+  var others = copy layout
+  others.switch_off_head(head)
+  mended = layout.mend(readings)
+
+  // The answer explains the other heads' readings too, and those settle the data by themselves.
+  proof slip_is_mended(others, pass, data, readings, shift)
+  prove every shown: Pass {
+    every at: Int {
+      if shown.size == layout.reading_size()
+          and layout.decode(shown.word) == mended.data
+          and shown.gives(readings, layout.spacing, layout.off_head, at) {
+        mended.data == data
+      }
+    }
+  } by {
+    slip_is_mended(others, shown, mended.data, readings, at)
+  }
+
+  mended
+}
+
 // With at most one slip in each pass, homing within its reach doesn't fail or panic, and ends at
 // most one cell out of line.
 pub fn home_within_reach(edit track: Track, reach: Int, slips: [List<Slip>]) -> Homed {

@@ -355,3 +355,22 @@ test "a stuck head spoils a read until it's switched off" {
   expect layout.mend(readings) == Mended { data: 12648430, correction: -1 }
   expect layout.mend(readings[..2]) fails :wrong_number_of_readings
 }
+
+test "a misread cell in a pass that slips fools two heads, and a third gets it refused" {
+  heads = each(2, 3)
+  var track = Track.new(Layout.new(64, 6, heads, 6), 10)
+  track.write(7, 12648430)
+  var readings = track.sense(7, [:skip(30)])
+  readings[1] = readings[1].bit_xor(Cells { low: 1 << 29 })
+  expect outcome(track.layout, readings)?.data == if heads == 2 { u64(338965535) } else { none }
+}
+
+test "with three heads, a misread cell can still get a wrong correction" {
+  var track = Track.new(Layout.new(64, 6, 3, 6), 10)
+  track.write(7, 12648430)
+
+  // The last head reads the end mark twice, as it would after a repeat.
+  var readings = track.sense(7)
+  readings[2] = readings[2].bit_xor(Cells { low: 1 }.shl(68))
+  expect track.layout.mend(readings) == Mended { data: 12648430, correction: 1 }
+}
