@@ -914,3 +914,16 @@ test "three slips, or two after one that waited, can still fool a recovering rea
   expect track.read_recovering(7, 100, 3, [[:skip(0), :repeat(10)]])
     == Recovered { data: 1, correction: -1, passes: 1, homings: 0 }
 }
+
+test "after a skip that waited and a refusal, a read with no slip is wrong until the track is homed" {
+  var track = track_holding(22)
+  track.write(8, 1)
+  expect track.read(7, [:skip(75)]).data == 22
+  expect track.read(7, [:skip(20), :skip(40)]) fails :beyond_repair
+
+  var unhomed = copy track
+  expect unhomed.read(7).data == 12638327719163013382
+
+  recovered = track.read_recovering(7, 100, 1)
+  expect (recovered.data, recovered.correction, recovered.homings) == (22, -3, 1)
+}
