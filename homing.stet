@@ -136,7 +136,6 @@ fn has_all_ones(readings: [Cells], off_head: Int?, size: Place) -> Bool {
   claim result == any head, reading in readings { off_head != head and is_all_ones(reading, size) }
 
   for head, reading in readings {
-    proof cells.first_blank_cell(reading)
     if off_head != head and reading.bit_not().trailing_zeros() >= size { return true }
   }
 

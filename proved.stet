@@ -1,7 +1,7 @@
 // The package's main guarantees, as proofs. Its users can't import this file.
 
 import ./cells { Cells }
-import ./homing { Homing, HomingStatus, is_all_ones }
+import ./homing { Homing, HomingStatus }
 import ./layout { Layout, Mended, SwitchError, slip_is_mended }
 import ./repair { Pass }
 import ./track { Homed, Recovered, Slip, Track, drift, first_mark_is_seen }
@@ -230,7 +230,6 @@ pub fn home_with_stuck_head(
     invariant homing.is_for(track.layout, reach)
       and (homing.passes > 0 or homing.status == :needs_pass)
 
-    invariant track.size() > 0 and track.layout.is_built_like(before.layout)
     invariant if before.layout.can_spare(stuck.head)
         and stuck.off_after is some(passes)
         and passes < homing.passes {
@@ -270,7 +269,6 @@ pub fn home_with_stuck_head(
       first_mark_is_seen(earlier, 0, own, readings, silent: none)
     } else if stuck.is_at_one {
       cells.ones_cells(size)
-      prove is_all_ones(readings[stuck.head], size)
     } else {
       first_mark_is_seen(earlier, 0, own, readings, silent: stuck.head)
     }

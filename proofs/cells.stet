@@ -147,13 +147,3 @@ pub proof fn first_set_cell(row: Cells) {
 
   claim at == 128 or (0 <= at < 128 and is_set(row, at)) by bits
 }
-
-pub proof fn first_blank_cell(row: Cells) {
-  spec at = row.bit_not().trailing_zeros()
-
-  claim every i in 0..128 {
-    if i < at { is_set(row, i) }
-  } by bits
-
-  claim at == 128 or (0 <= at < 128 and not is_set(row, at)) by bits
-}

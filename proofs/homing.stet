@@ -80,9 +80,10 @@ proof fn blank_is_seen(track: Track, ahead: Int, slips: [Slip], reading: Cells, 
 
   cell_is_in_a_slot(track, 0, slot, size - 2)
   cell_is_in_a_slot(track, 0, slot, size - 1)
-  cell_is_in_a_slot(track, 0, slot + 1, 0)
   slot_holds_its_word(track, slot)
-  slot_holds_its_word(track, slot + 1)
+
+  // The third blank is the first cell of the next slot.
+  cell_is_in_a_slot(track, 0, slot + 1, 0)
   prove drift(slips, delay + at).abs() <= 1
   prove not is_set(reading, at)
 }
