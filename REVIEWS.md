@@ -44,3 +44,8 @@ These are outside the guarantee too, so they aren't bugs, but each gives a wrong
 8. **A head that's stuck at 0, and not yet off, can make a homing succeed in the wrong place after just one slip.** With (64, 6, 3, 6), put 15 in word 0 of your own tape, in line, and have head 0 report 0s. Home with a reach of 100, and skip in shift 47 of the third pass. It succeeds with a correction of 5, which leaves the tape 6 cells ahead. The right correction is -1, and head 1 was on and working. Should README.md say to home again after you switch a head off?
 9. **Two slips give wrong data far more often if the numbers are small.** With (64, 6, 2, 6), store 76 and skip twice in shift 61. A recovering read returns 299, and the track isn't lost. Over every pair of slips, 2,282 in a million were wrong for numbers below 256, and 1,260 for 32-bit ones, against 62 for random data. Three heads 6 apart still let 1,736 through for numbers below 256. Nearly all of the extra ones are two slips in the same shift. Even without those, the first row of "How often it goes wrong" had 1,139 wrong reads for numbers below 256, against 341 in my run with random data.
 10. **A read with no slip doesn't always recover a refused read.** README.md says that it did every time, but those trials began in line. With (64, 6, 2, 6), put 22 in word 7 and 1 in word 8. Read word 7 with a skip in shift 75, which waits, and then with skips in shifts 20 and 40, which is refused. A plain read with no slip now returns 12638327719163013382, and leaves the track 5 cells ahead. From three cells out, 3% of such reads of random data were wrong, and the rest were refused. A recovering read gives 22.
+
+## What the owner has decided since
+- Gaps 1 and 8 are mended: a `Homing` can switch a head off, and goes by every head that's on.
+- The inputs of gaps 2 and 9 now give a recovering read the right data, since it discards a read that corrects two cells. README.md says what can still get through.
+- Gaps 7 and 10 give the same answers, and README.md now warns of both.
