@@ -2,6 +2,7 @@ import sim
 import tasks
 import ./model
 import ./run_code { DataBits }
+import ./samples { sample_track, track_of }
 import ./tape { Outcome, Tape }
 
 type Heads = Int where 2 <= it <= 5
@@ -44,14 +45,12 @@ test "the heads see what they would on a tape that moves a cell at a time" (
   drawn: Faults,
 ) {
   layout = Layout.new(data_bits, spacing, heads, spacing)
-  words = numbers.map(number => layout.encode(model.fit(number, data_bits)))
-  tape = model.tape(words, layout.word_size())
+  data = numbers.map(number => model.fit(number, data_bits))
+  tape = model.tape(data.map(number => layout.encode(number)), layout.word_size())
   size = layout.word_size() + 3
   (slips, faults) = slips_and_faults(layout, drawn)
 
-  var track = Track.new(layout, 3)
-  for index, number in numbers { track.write(index, model.fit(number, data_bits)) }
-  track.shift(offset)
+  var track = track_of(layout, data, offset)
   var ahead = Int(offset)
   for index in 0..3 {
     expected = model.sweep(tape, index * size + ahead, size, heads, spacing, faults)
@@ -77,9 +76,7 @@ test "with any slips, a read gives just what the heads' readings are mended to" 
   readings = model.sweep(tape, offset, layout.word_size() + 3, 2, spacing, faults)
   expected: Mended? = layout.mend(readings) catch :beyond_repair { none }
 
-  var track = Track.new(layout, 2)
-  track.write(0, data)
-  track.shift(offset)
+  var track = track_of(layout, [data, 0], offset)
   mended: Mended? = track.read(0, slips) catch :beyond_repair { none }
   expect mended == expected
   expect track.offset == offset + faults.sum(fault => fault.extra) + (expected?.correction else 0)
@@ -245,13 +242,6 @@ test "the last shifts can slip even if the heads are as far apart as they may be
   expect track.read(0) == Mended { data: 77, correction: 1 }
 }
 
-fn track_with_two_words() -> Track {
-  var track = Track.new(Layout.new(64, 6, 2, 6), 100)
-  track.write(7, 12648430)
-  track.write(8, 48879)
-  track
-}
-
 // Makes these reads, and returns their data and the sum of their corrections.
 fn read_all(edit track: Track, reads: [(Int, List<Slip>)]) -> (List<u64>, Int) {
   var data = List<u64>(), corrections = 0
@@ -265,7 +255,7 @@ fn read_all(edit track: Track, reads: [(Int, List<Slip>)]) -> (List<u64>, Int) {
 }
 
 test "a skip in the last shift doesn't cost the next read its repair" {
-  var track = track_with_two_words()
+  var track = sample_track()
   last = track.layout.shifts_per_read() - 1
   (slip, total) = each((Slip.skip(30), -2), (Slip.repeat(30), 0))
   (data, corrections) = read_all(edit track, [(7, [:skip(last)]), (8, [slip]), (8, [])])
@@ -275,7 +265,7 @@ test "a skip in the last shift doesn't cost the next read its repair" {
 }
 
 test "a repeat in the last shift, on a track that's ahead, doesn't cost the next read its repair" {
-  var track = track_with_two_words()
+  var track = sample_track()
   last = track.layout.shifts_per_read() - 1
   (data, corrections) =
     read_all(edit track, [(7, [:skip(last)]), (8, [:repeat(last)]), (7, [:repeat(30)]), (7, [])])
@@ -285,7 +275,7 @@ test "a repeat in the last shift, on a track that's ahead, doesn't cost the next
 }
 
 test "a skip in the last shift and one in the next read's first are both corrected" {
-  var track = track_with_two_words()
+  var track = sample_track(size: 100)
   last = track.layout.shifts_per_read() - 1
   (data, corrections) = read_all(edit track, [(7, [:skip(last)]), (8, [:skip(0)]), (99, [])])
   expect data == [12648430, 48879, 0]
@@ -293,14 +283,14 @@ test "a skip in the last shift and one in the next read's first are both correct
 }
 
 test "a slip inside a word is corrected at once" {
-  var track = track_with_two_words()
+  var track = sample_track()
   expect track.read(7, [:skip(30)]) == Mended { data: 12648430, correction: -1 }
   expect track.read(7, [:repeat(30)]) == Mended { data: 12648430, correction: 1 }
   expect track.read(7) == Mended { data: 12648430, correction: 0 }
 }
 
 test "a refused read makes the track lost, and a mended one doesn't" {
-  var track = track_with_two_words()
+  var track = sample_track()
   expect not track.is_lost
   expect track.read(7, [:skip(30)]) succeeds
   expect not track.is_lost
@@ -309,7 +299,7 @@ test "a refused read makes the track lost, and a mended one doesn't" {
 }
 
 test "writing, sensing, moving and good reads leave a track as lost as it was" {
-  var track = track_with_two_words()
+  var track = sample_track()
   was_lost = each(false, true)
   if was_lost {
     expect track.read(7, [:skip(20), :skip(40)]) fails :beyond_repair
@@ -403,7 +393,7 @@ test "every three slips in a row are mended, in any short word between any other
 }
 
 test "homing brings back a track that's a whole word out" {
-  var track = track_with_two_words()
+  var track = sample_track()
   track.shift(70)
   expect track.read(7).data == 48879
   expect track.home(70).correction == -70
@@ -411,11 +401,10 @@ test "homing brings back a track that's a whole word out" {
 }
 
 test "a track and a separate tape are homed alike, even if every word holds 0" {
-  var track = Track.new(Layout.new(64, 6, 2, 6), 100), data = List.filled(100, u64(0))
+  var data = List.filled(100, u64(0))
   (data[7], data[8]) = each((u64(12648430), u64(48879)), (u64(0), u64(0)))
-  for index, number in data { track.write(index, number) }
   (start, reach, most_passes) = each((70, 70, 7), (-70, 70, 7), (0, 0, 5))
-  track.shift(start)
+  var track = track_of(Layout.new(64, 6, 2, 6), data, start)
   homed = track.home(reach)
   expect homed.correction == -start and homed.passes <= most_passes
   expect track.offset == 0 and not track.is_lost
@@ -427,7 +416,7 @@ test "a track and a separate tape are homed alike, even if every word holds 0" {
 }
 
 test "a failed homing leaves the track where it was and lost, until one succeeds" {
-  var track = track_with_two_words()
+  var track = sample_track(size: 100)
   start = each(1_000_000, -1_000_000, 700)
   track.shift(start)
   expect track.home(100) fails HomingFailed { .. }
@@ -445,7 +434,7 @@ test "a track with no words can't be homed" {
 }
 
 test "a homing's moves don't overflow the offset" {
-  var track = track_with_two_words()
+  var track = sample_track()
   start = each(Int.min_value(), Int.max_value())
   track.shift(start)
   expect track.home(100) fails HomingFailed { .. }
@@ -453,7 +442,7 @@ test "a homing's moves don't overflow the offset" {
 }
 
 test "the longest reach is allowed" {
-  var track = track_with_two_words()
+  var track = sample_track()
   track.shift(1 << 56)
   expect track.home(1 << 56).correction == -(1 << 56)
 }
@@ -513,9 +502,7 @@ test "with any slips, a track is homed just as a separate tape is" (
   homing = tape.home(layout, reach, drawn.map(pair => pair.1))
   expect homing.passes <= 5 + 2 * Int(reach) / layout.word_size()
 
-  var track = Track.new(layout, data.size)
-  for index, number in data { track.write(index, number) }
-  track.shift(start)
+  var track = track_of(layout, data, start)
   homed = track.home(reach, drawn.map(pair => pair.0)) catch failed {
     Homed { correction: 0, passes: failed.passes }
   }
@@ -528,13 +515,13 @@ test "with any slips, a track is homed just as a separate tape is" (
 }
 
 test "a recovering read with one slip is a plain read" {
-  var track = track_with_two_words()
+  var track = sample_track()
   expect track.read_recovering(7, 100, each(0, 3), [[:skip(30)]])
     == Recovered { data: 12648430, correction: -1, passes: 1, homings: 0 }
 }
 
 test "a recovering read with two slips homes once, and reads again" {
-  var track = track_with_two_words()
+  var track = sample_track()
   (first, second, correction) = each(
     (Slip.skip(20), Slip.skip(40), -2),
     (Slip.repeat(20), Slip.repeat(40), 2),
@@ -547,7 +534,7 @@ test "a recovering read with two slips homes once, and reads again" {
 }
 
 test "a lost track is homed before a recovering read, even if it's back in line" {
-  var track = track_with_two_words()
+  var track = sample_track()
   expect track.read(7, [:skip(20), :skip(40)]) fails :beyond_repair
   expect track.is_lost and track.offset == 2
   expect track.read_recovering(7, 100, 0) fails StillLost { correction: 0, passes: 0 }
@@ -563,7 +550,7 @@ test "a lost track is homed before a recovering read, even if it's back in line"
 }
 
 test "a recovering read needs a reach that's long enough" {
-  var track = track_with_two_words()
+  var track = sample_track()
   track.shift(1_000_000)
   expect track.home(100) fails HomingFailed { .. }
   expect track.read_recovering(7, 100, 3) fails StillLost { correction: 0, .. }
@@ -575,7 +562,7 @@ test "a recovering read needs a reach that's long enough" {
 
 test "a failed homing uses one up, and the next may succeed" {
   // With a reach of 0, homing fails in one pass from two cells ahead. The repeats bring it in line.
-  var track = track_with_two_words()
+  var track = sample_track()
   slips: List<List<Slip>> = [[:skip(20), :skip(40)], [:repeat(74), :repeat(75)]]
   var with_one = copy track
   expect with_one.read_recovering(7, 0, 1, slips) fails StillLost { correction: 0, passes: 2 }
@@ -584,7 +571,7 @@ test "a failed homing uses one up, and the next may succeed" {
 }
 
 test "a homing's correction stays, though the read after it is refused" {
-  var track = track_with_two_words()
+  var track = sample_track()
   slips: List<List<Slip>> = [[:skip(20), :skip(40)], [], [], [:repeat(20), :repeat(40)]]
   expect track.read_recovering(7, 2, 1, slips) fails StillLost { correction: -2, passes: 4 }
   expect track.offset == -2 and track.is_lost
@@ -598,7 +585,7 @@ test "a recovering read's index and count have to be in range, even if it's lost
   sim.allow_panics(1)
   (index, homings, is_lost) = (each(-1, 0, 99, 100), each(-1, 0), each(false, true))
   has_panicked = tasks.isolated(() => {
-    var track = track_with_two_words()
+    var track = sample_track(size: 100)
     if is_lost {
       _ = track.read(7, [:skip(20), :skip(40)]) catch _ {}
     }
@@ -661,9 +648,7 @@ test "with any slips, recovering reads do just what they do on a separate tape" 
 ) {
   layout = Layout.new(data_bits, spacing, 2, spacing)
   data = numbers.map(number => model.fit(number, data_bits))
-  var tape = Tape.new(layout, data, start), track = Track.new(layout, 3)
-  for index, number in data { track.write(index, number) }
-  track.shift(start)
+  var tape = Tape.new(layout, data, start), track = track_of(layout, data, start)
   expect_same_recoveries(edit track, edit tape, layout, reach, reads)
 }
 
@@ -675,9 +660,8 @@ test "a lost track within reach gives what was stored, with one slip in each pas
   start: i8,
   drawn: List<(Bool, When)>,
 ) {
-  var track = Track.new(Layout.new(data_bits, spacing, 2, spacing), 3)
-  for other, number in numbers { track.write(other, model.fit(number, data_bits)) }
-  track.shift(1000)
+  data = numbers.map(number => model.fit(number, data_bits))
+  var track = track_of(Layout.new(data_bits, spacing, 2, spacing), data, 1000)
   expect track.read(0) fails :beyond_repair
   track.shift(Int(start) - 1000)
 
@@ -688,19 +672,12 @@ test "a lost track within reach gives what was stored, with one slip in each pas
   }
 
   recovered = track.read_recovering(index, Int(start).abs(), 1, slips)
-  expect recovered.data == model.fit(numbers[index], data_bits)
+  expect recovered.data == data[index]
   expect track.offset.abs() <= 1 and not track.is_lost
 }
 
-fn track_with_three_heads() -> Track {
-  var track = Track.new(Layout.new(64, 6, 3, 6), 10)
-  track.write(7, 12648430)
-  track.write(8, 48879)
-  track
-}
-
 test "a track mends its reads with any one of three heads off" {
-  var track = track_with_three_heads()
+  var track = sample_track(heads: 3)
   expect track.layout.off_head is none
   head = each(0..3)
   track.switch_off_head(head)
@@ -711,7 +688,7 @@ test "a track mends its reads with any one of three heads off" {
 }
 
 test "with the last head off, a slip waits once the others have read the word" {
-  var track = track_with_three_heads()
+  var track = sample_track(heads: 3)
   track.switch_off_head(2)
   expect track.read(7, [:skip(73)]) == Mended { data: 12648430, correction: -1 }
   expect track.read(7, [:skip(each(74, 81))]) == Mended { data: 12648430, correction: 0 }
@@ -720,13 +697,13 @@ test "with the last head off, a slip waits once the others have read the word" {
 }
 
 test "with another head off, that slip is corrected at once" {
-  var track = track_with_three_heads()
+  var track = sample_track(heads: 3)
   track.switch_off_head(each(0, 1))
   expect track.read(7, [:skip(74)]) == Mended { data: 12648430, correction: -1 }
 }
 
 test "a lost track stays lost and in its place when a head is switched off, and then recovers" {
-  var track = track_with_three_heads()
+  var track = sample_track(heads: 3)
   expect track.read(7, [:skip(20), :skip(40)]) fails :beyond_repair
   track.switch_off_head(1)
   expect track.is_lost and track.offset == 2
@@ -737,7 +714,7 @@ test "a lost track stays lost and in its place when a head is switched off, and 
 }
 
 test "a track refuses to switch off a head that it can't" {
-  var track = track_with_three_heads()
+  var track = sample_track(heads: 3)
   expect track.switch_off_head(each(-1, 3)) fails :no_such_head
   expect track.layout.off_head is none
   track.switch_off_head(1)
@@ -752,7 +729,7 @@ test "a track refuses to switch off a head that it can't" {
 }
 
 test "switching a head off leaves the raw readings as they were" (offset: i8, drawn: Faults) {
-  var all_on = track_with_three_heads()
+  var all_on = sample_track(heads: 3)
   all_on.shift(offset)
   (slips, _) = slips_and_faults(all_on.layout, drawn)
   for head in 0..3 {
@@ -792,9 +769,7 @@ test "with any slips, a track with a head off acts like a separate tape on which
 ) {
   var layout = Layout.new(data_bits, spacing, heads, spacing)
   data = numbers.map(number => model.fit(number, data_bits))
-  var tape = Tape.new(layout, data, start), track = Track.new(layout, 3)
-  for index, number in data { track.write(index, number) }
-  track.shift(start)
+  var tape = Tape.new(layout, data, start), track = track_of(layout, data, start)
 
   head = Int(choice) % heads
   tape.stuck = (head, reported)
@@ -803,17 +778,11 @@ test "with any slips, a track with a head off acts like a separate tape on which
   expect_same_recoveries(edit track, edit tape, layout, reach, reads)
 }
 
-fn track_holding(data: u64) -> Track {
-  var track = Track.new(Layout.new(64, 6, 2, 6), 10)
-  track.write(7, data)
-  track
-}
-
 test "two skips that fool a plain read don't fool a recovering one" {
   (data, first, second, wrong) =
     each((u64(76), 61, 61, u64(299)), (u64(6851479597311344680), 16, 17, u64(6851479597311345457)))
 
-  var track = track_holding(data)
+  var track = sample_track(word_7: data, word_8: 0)
   slips: List<Slip> = [:skip(first), :skip(second)]
   expect track.read(7, slips) == Mended { data: wrong, correction: -2 }
   expect track.read_recovering(7, 100, 0, [slips])
@@ -822,7 +791,7 @@ test "two skips that fool a plain read don't fool a recovering one" {
 }
 
 test "a recovering read that corrects two cells reads again, with the next pass's slips" {
-  var track = track_holding(12648430)
+  var track = sample_track(word_8: 0)
   _ = track.read(7, [:skip(75)])
   expect track.offset == 1
   expect track.read_recovering(7, 100, 0, [[:skip(30)], [:repeat(30)]])
@@ -838,14 +807,14 @@ test "a recovering read that corrects two cells reads again, with the next pass'
 }
 
 test "a second correction of two cells is applied, and makes the track lost" {
-  var track = track_holding(76)
+  var track = sample_track(word_7: 76, word_8: 0)
   slips: List<List<Slip>> = List.filled(2, [:skip(61), :skip(61)])
   expect track.read_recovering(7, 100, 0, slips) fails StillLost { correction: -4, passes: 2 }
   expect track.offset == 0 and track.is_lost
 }
 
 test "a recovering read homes if its second read corrects two cells too, or is refused" {
-  var track = track_holding(76)
+  var track = sample_track(word_7: 76, word_8: 0)
   (first, second) = each((61, 61), (20, 40))
   expect track.read_recovering(7, 100, 1, [[:skip(61), :skip(61)], [:skip(first), :skip(second)]])
     == Recovered { data: 76, correction: -4, passes: 6, homings: 1 }
@@ -853,7 +822,7 @@ test "a recovering read homes if its second read corrects two cells too, or is r
 }
 
 test "after a homing, a recovering read may again discard one read" {
-  var track = track_holding(76)
+  var track = sample_track(word_7: 76, word_8: 0)
   twice: List<Slip> = [:skip(61), :skip(61)]
 
   // The homing takes three passes.
@@ -863,8 +832,7 @@ test "after a homing, a recovering read may again discard one read" {
 
 // Tries every two slips in the first pass of a recovering read that begins in line.
 fn expect_no_pair_fools(layout: Layout, data: u64) {
-  var track = Track.new(layout, 3), slips = List<Slip>()
-  for index in 0..3 { track.write(index, data) }
+  var track = track_of(layout, [data; 3]), slips = List<Slip>()
   for shift in 0..layout.shifts_per_read() { slips.extend([:skip(shift), :repeat(shift)]) }
   for at, first in slips {
     for second in slips[at..] {
@@ -890,8 +858,8 @@ test "a slip that waited and one in each pass cost a recovering read no homing" 
   numbers: [u64; 3],
   reads: List<(Word, [(Bool, When); 2])>,
 ) {
-  var track = Track.new(Layout.new(data_bits, spacing, 2, spacing), 3)
-  for index, number in numbers { track.write(index, model.fit(number, data_bits)) }
+  data = numbers.map(number => model.fit(number, data_bits))
+  var track = track_of(Layout.new(data_bits, spacing, 2, spacing), data)
   for (index, drawn) in reads {
     var slips = List<List<Slip>>()
     for (is_skip, when) in drawn {
@@ -899,13 +867,13 @@ test "a slip that waited and one in each pass cost a recovering read no homing" 
       slips.push([if is_skip { :skip(shift) } else { :repeat(shift) }])
     }
 
-    expect track.read_recovering(index, 0, 0, slips).data == model.fit(numbers[index], data_bits)
+    expect track.read_recovering(index, 0, 0, slips).data == data[index]
     expect track.offset.abs() <= 1
   }
 }
 
 test "three slips, or two after one that waited, can still fool a recovering read" {
-  var track = track_holding(222)
+  var track = sample_track(word_7: 222, word_8: 0)
   expect track.read_recovering(7, 100, 3, [[:repeat(6), :skip(9), :repeat(11)]])
     == Recovered { data: 223, correction: 1, passes: 1, homings: 0 }
 
@@ -916,8 +884,7 @@ test "three slips, or two after one that waited, can still fool a recovering rea
 }
 
 test "after a skip that waited and a refusal, a read with no slip is wrong until the track is homed" {
-  var track = track_holding(22)
-  track.write(8, 1)
+  var track = sample_track(word_7: 22, word_8: 1)
   expect track.read(7, [:skip(75)]).data == 22
   expect track.read(7, [:skip(20), :skip(40)]) fails :beyond_repair
 
