@@ -1,5 +1,6 @@
 import sim
 import tasks
+import ./drawn { DrawnSlip, ManyHeads, Spacing, faults_for }
 import ./model { Fault }
 import ./run_code { DataBits }
 import ./tape { Tape }
@@ -192,26 +193,18 @@ test "with three heads on, short words are never homed wrongly, whichever sticks
   }
 }
 
-type Heads = Int where 3 <= it <= 5
-type Spacing = Int where 2 <= it <= 12
-
 test "with working heads and one slip a pass, the middle heads change nothing about a homing" (
   data_bits: DataBits,
-  heads: Heads,
+  heads: ManyHeads,
   spacing: Spacing,
   numbers: [u64; 2],
   start: i8,
   reach: u8,
-  drawn: List<(Bool, u16)>,
+  one_each: List<DrawnSlip>,
 ) {
   layout = Layout.new(data_bits, spacing, heads, spacing)
   outer = Layout.new(data_bits, spacing, 2, (heads - 1) * spacing)
-  var faults = List<List<Fault>>()
-  for (is_skip, number) in drawn {
-    shift = Int(number) % layout.shifts_per_read()
-    faults.push([Fault { shift, extra: if is_skip { 1 } else { -1 } }])
-  }
-
+  faults = one_each.map(slip => faults_for(layout, [slip]))
   var tape = Tape.new(layout, numbers.map(number => model.fit(number, data_bits)), start)
   var twin = copy tape
   expect tape.home(layout, reach, faults).status == twin.home(outer, reach, faults).status

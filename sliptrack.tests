@@ -1,3 +1,4 @@
+import ./drawn { HeadCount, ManyHeads }
 import ./model
 
 fn refusal(max_run: Int, heads: Int, spacing: Int) -> SetupError? {
@@ -130,10 +131,9 @@ test "heads that are farther apart than a word is long can still mend it" {
   }
 }
 
-type Heads = Int where 2 <= it <= 4
 type Limit = Int where 2 <= it <= 66
 
-test "every slip in a word of 64 bits is mended" (max_run: Limit, heads: Heads, data: u64) {
+test "every slip in a word of 64 bits is mended" (max_run: Limit, heads: HeadCount, data: u64) {
   layout = tightest(64, max_run, heads)
   for (readings, mended) in single_slips(layout, data) { expect layout.mend(readings) == mended }
 }
@@ -213,7 +213,7 @@ test "a middle head is believed only if it saw the same slip" {
 
 test "a misread cell in a long word is refused, unless a slip explains it" (
   max_run: Limit,
-  heads: Heads,
+  heads: HeadCount,
   data: u64,
   choices: [u16; 2],
 ) {
@@ -305,8 +305,6 @@ test "every slip in every short word is mended with a head off" {
     }
   }
 }
-
-type ManyHeads = Int where 3 <= it <= 5
 
 test "every slip in a word of 64 bits is mended, whatever a head that's off reports" (
   max_run: Limit,

@@ -1,13 +1,13 @@
 import sim
 import tasks
+import ./drawn {
+  DrawnPass, DrawnPasses, DrawnSlip, HeadCount, ManyHeads, Near, Spacing, Word, faults_for,
+  slips_for,
+}
 import ./model
 import ./run_code { DataBits }
 import ./samples { sample_track, track_of }
 import ./tape { Outcome, Tape }
-
-type Heads = Int where 2 <= it <= 5
-type Spacing = Int where 2 <= it <= 12
-type Faults = List<(Bool, u16)> where it.size <= 4
 
 test "each head sees the same slip at a different place" {
   var track = Track.new(Layout.new(3, 2, 2, 2), 1)
@@ -24,31 +24,19 @@ test "each head sees the same slip at a different place" {
   expect track.offset == -1
 }
 
-// Turns drawn numbers into slips, and into the same faults for the model.
-fn slips_and_faults(layout: Layout, drawn: Faults) -> (List<Slip>, List<model.Fault>) {
-  var slips = List<Slip>(), faults = List<model.Fault>()
-  for (is_skip, number) in drawn {
-    shift = Int(number) % layout.shifts_per_read()
-    slips.push(if is_skip { :skip(shift) } else { :repeat(shift) })
-    faults.push(model.Fault { shift, extra: if is_skip { 1 } else { -1 } })
-  }
-
-  (slips, faults)
-}
-
 test "the heads see what they would on a tape that moves a cell at a time" (
   data_bits: DataBits,
-  heads: Heads,
+  heads: HeadCount,
   spacing: Spacing,
   numbers: [u64; 3],
   offset: i8,
-  drawn: Faults,
+  pass: DrawnPass,
 ) {
   layout = Layout.new(data_bits, spacing, heads, spacing)
   data = numbers.map(number => model.fit(number, data_bits))
   tape = model.tape(data.map(number => layout.encode(number)), layout.word_size())
   size = layout.word_size() + 3
-  (slips, faults) = slips_and_faults(layout, drawn)
+  (slips, faults) = (slips_for(layout, pass), faults_for(layout, pass))
 
   var track = track_of(layout, data, offset)
   var ahead = Int(offset)
@@ -60,19 +48,17 @@ test "the heads see what they would on a tape that moves a cell at a time" (
   }
 }
 
-type Near = Int where -3 <= it <= 3
-
 test "with any slips, a read gives just what the heads' readings are mended to" (
   data_bits: DataBits,
   spacing: Spacing,
   number: u64,
   offset: Near,
-  drawn: Faults,
+  pass: DrawnPass,
 ) {
   layout = Layout.new(data_bits, spacing, 2, spacing)
   data = model.fit(number, data_bits)
   tape = model.tape([layout.encode(data), layout.encode(0)], layout.word_size())
-  (slips, faults) = slips_and_faults(layout, drawn)
+  (slips, faults) = (slips_for(layout, pass), faults_for(layout, pass))
   readings = model.sweep(tape, offset, layout.word_size() + 3, 2, spacing, faults)
   expected: Mended? = layout.mend(readings) catch :beyond_repair { none }
 
@@ -177,32 +163,32 @@ test "a shift number can't be negative" {
   expect tasks.isolated(() => if is_skip { Slip.skip(shift) } else { Slip.repeat(shift) }) fails _
 }
 
-type Word = Int where 0 <= it < 3
-type Step = write(Word, u64) | read(Word) | read_with_skip(Word, u16) | read_with_repeat(Word, u16)
+type Use = write(Word, u64) | read(Word) | read_with_slip(Word, DrawnSlip)
 
 test "a track that slips once in a read acts like a plain list" (
   data_bits: DataBits,
   spacing: Spacing,
-  steps: List<Step>,
+  uses: List<Use>,
 ) {
   var track = Track.new(Layout.new(data_bits, 2 * spacing, 3, spacing), 3)
   var stored = [u64(0); 3]
   shifts = track.layout.shifts_per_read()
-  for step in steps {
-    match step {
+  for use in uses {
+    match use {
       :write(index, number) => {
         stored[index] = model.fit(number, data_bits)
         track.write(index, stored[index])
       }
       :read(index) => expect track.read(index) == Mended { data: stored[index], correction: 0 }
-      :read_with_skip(index, number) => {
+      :read_with_slip(index, drawn_slip) => {
         // A later slip may wait for the next read.
-        slip = Slip.skip(Int(number) % (shifts - 2))
-        expect track.read(index, [slip]) == Mended { data: stored[index], correction: -1 }
-      }
-      :read_with_repeat(index, number) => {
-        slip = Slip.repeat(Int(number) % (shifts - 1))
-        expect track.read(index, [slip]) == Mended { data: stored[index], correction: 1 }
+        (slip, correction) = if drawn_slip.is_skip {
+          (drawn_slip.slip(shifts - 2), -1)
+        } else {
+          (drawn_slip.slip(shifts - 1), 1)
+        }
+
+        expect track.read(index, [slip]) == Mended { data: stored[index], correction }
       }
     }
 
@@ -312,19 +298,6 @@ test "writing, sensing, moving and good reads leave a track as lost as it was" {
   expect track.is_lost == was_lost
 }
 
-// Slips near either end of a read are the hard ones, so they're drawn as often as all the others.
-type Edge = Int where 0 <= it < 4
-type When = after_first(Edge) | before_last(Edge) | anywhere(u16)
-type Use = store(Word, u64) | load(Word) | load_with_skip(Word, When) | load_with_repeat(Word, When)
-
-fn shift_at(layout: Layout, when: When) -> Size {
-  match when {
-    :after_first(count) => count
-    :before_last(count) => layout.shifts_per_read() - 1 - count
-    :anywhere(number) => Int(number) % layout.shifts_per_read()
-  }
-}
-
 // What every read with one slip or none has to do, whatever reads came before it.
 fn expect_good_read(edit track: Track, index: Int, slips: [Slip], stored: u64) {
   expect track.read(index, slips).data == stored
@@ -334,25 +307,22 @@ fn expect_good_read(edit track: Track, index: Int, slips: [Slip], stored: u64) {
 test "any number of reads that slip once each, in any shift, give what was stored" (
   data_bits: DataBits,
   max_run: Spacing,
-  heads: Heads,
+  heads: HeadCount,
   uses: List<Use>,
 ) {
   layout = Layout.new(data_bits, max_run, heads, max_run.ceil_div(heads - 1))
   var track = Track.new(layout, 3), stored = [u64(0); 3]
   for use in uses {
     match use {
-      :store(index, number) => {
+      :write(index, number) => {
         offset = track.offset
         stored[index] = model.fit(number, data_bits)
         track.write(index, stored[index])
         expect track.offset == offset
       }
-      :load(index) => expect_good_read(edit track, index, [], stored[index])
-      :load_with_skip(index, when) => {
-        expect_good_read(edit track, index, [:skip(shift_at(layout, when))], stored[index])
-      }
-      :load_with_repeat(index, when) => {
-        expect_good_read(edit track, index, [:repeat(shift_at(layout, when))], stored[index])
+      :read(index) => expect_good_read(edit track, index, [], stored[index])
+      :read_with_slip(index, slip) => {
+        expect_good_read(edit track, index, slips_for(layout, [slip]), stored[index])
       }
     }
   }
@@ -483,27 +453,25 @@ test "short words are homed within reach, with any one slip made in every pass" 
   }
 }
 
-type Passes = List<Faults> where it.size <= 12
 type Numbers = List<u64> where it.size <= 4
 
 test "with any slips, a track is homed just as a separate tape is" (
   data_bits: DataBits,
-  heads: Heads,
+  heads: HeadCount,
   spacing: Spacing,
   numbers: Numbers,
   start: i8,
   reach: u8,
-  passes: Passes,
+  passes: DrawnPasses,
 ) {
   layout = Layout.new(data_bits, spacing, heads, spacing)
   data = numbers.map(number => model.fit(number, data_bits))
-  drawn = passes.map(faults => slips_and_faults(layout, faults))
   var tape = Tape.new(layout, data, start)
-  homing = tape.home(layout, reach, drawn.map(pair => pair.1))
+  homing = tape.home(layout, reach, passes.map(pass => faults_for(layout, pass)))
   expect homing.passes <= 5 + 2 * Int(reach) / layout.word_size()
 
   var track = track_of(layout, data, start)
-  homed = track.home(reach, drawn.map(pair => pair.0)) catch failed {
+  homed = track.home(reach, passes.map(pass => slips_for(layout, pass))) catch failed {
     Homed { correction: 0, passes: failed.passes }
   }
 
@@ -609,7 +577,7 @@ test "a recovering read's shift numbers have to be in range, except in leftovers
 }
 
 type Homings = Int where 0 <= it <= 3
-type Reads = List<(Word, Homings, Passes)> where it.size <= 4
+type Reads = List<(Word, Homings, DrawnPasses)> where it.size <= 4
 
 fn expect_same_recoveries(
   edit track: Track,
@@ -619,10 +587,11 @@ fn expect_same_recoveries(
   reads: Reads,
 ) {
   for (index, max_homings, passes) in reads {
-    drawn = passes.map(faults => slips_and_faults(layout, faults))
-    expected = tape.read_recovering(layout, index, reach, max_homings, drawn.map(pair => pair.1))
+    faults = passes.map(pass => faults_for(layout, pass))
+    slips = passes.map(pass => slips_for(layout, pass))
+    expected = tape.read_recovering(layout, index, reach, max_homings, faults)
     outcome = {
-      got = track.read_recovering(index, reach, max_homings, drawn.map(pair => pair.0))
+      got = track.read_recovering(index, reach, max_homings, slips)
       Outcome {
         data: got.data,
         correction: got.correction,
@@ -658,19 +627,14 @@ test "a lost track within reach gives what was stored, with one slip in each pas
   numbers: [u64; 3],
   index: Word,
   start: i8,
-  drawn: List<(Bool, When)>,
+  one_each: List<DrawnSlip>,
 ) {
   data = numbers.map(number => model.fit(number, data_bits))
   var track = track_of(Layout.new(data_bits, spacing, 2, spacing), data, 1000)
   expect track.read(0) fails :beyond_repair
   track.shift(Int(start) - 1000)
 
-  var slips = List<List<Slip>>()
-  for (is_skip, when) in drawn {
-    shift = shift_at(track.layout, when)
-    slips.push([if is_skip { :skip(shift) } else { :repeat(shift) }])
-  }
-
+  slips = one_each.map(slip => slips_for(track.layout, [slip]))
   recovered = track.read_recovering(index, Int(start).abs(), 1, slips)
   expect recovered.data == data[index]
   expect track.offset.abs() <= 1 and not track.is_lost
@@ -728,10 +692,10 @@ test "a track refuses to switch off a head that it can't" {
   expect crowded.switch_off_head(1) succeeds
 }
 
-test "switching a head off leaves the raw readings as they were" (offset: i8, drawn: Faults) {
+test "switching a head off leaves the raw readings as they were" (offset: i8, pass: DrawnPass) {
   var all_on = sample_track(heads: 3)
   all_on.shift(offset)
-  (slips, _) = slips_and_faults(all_on.layout, drawn)
+  slips = slips_for(all_on.layout, pass)
   for head in 0..3 {
     var track = copy all_on, other = copy all_on
     track.switch_off_head(head)
@@ -753,8 +717,6 @@ test "every three slips in a row are mended with a head off, even if a slip was 
     expect_good_reads(edit track, index, stored, 3)
   }
 }
-
-type ManyHeads = Int where 3 <= it <= 5
 
 test "with any slips, a track with a head off acts like a separate tape on which it's stuck" (
   data_bits: DataBits,
@@ -856,17 +818,12 @@ test "a slip that waited and one in each pass cost a recovering read no homing" 
   data_bits: DataBits,
   spacing: Spacing,
   numbers: [u64; 3],
-  reads: List<(Word, [(Bool, When); 2])>,
+  reads: List<(Word, [DrawnSlip; 2])>,
 ) {
   data = numbers.map(number => model.fit(number, data_bits))
   var track = track_of(Layout.new(data_bits, spacing, 2, spacing), data)
-  for (index, drawn) in reads {
-    var slips = List<List<Slip>>()
-    for (is_skip, when) in drawn {
-      shift = shift_at(track.layout, when)
-      slips.push([if is_skip { :skip(shift) } else { :repeat(shift) }])
-    }
-
+  for (index, one_each) in reads {
+    slips = one_each.map(slip => slips_for(track.layout, [slip]))
     expect track.read_recovering(index, 0, 0, slips).data == data[index]
     expect track.offset.abs() <= 1
   }
