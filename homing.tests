@@ -40,7 +40,7 @@ test "with no words, homing fails and undoes its moves" {
   var tape = Tape.new(layout, [], start)
   homing = tape.home(layout, reach)
   expect (homing.status, homing.correction, tape.offset) == (:failed, 0, start)
-  expect homing.passes <= 5 + 2 * reach / 67
+  expect homing.passes <= 3 + 2 * reach / 67
 }
 
 // Homes the tape with every choice of one slip or none for each pass. Choices that leave the tape
@@ -74,7 +74,7 @@ fn expect_good_homings(
       if broken is some((head, reported)) { readings[head] = reported }
       var homing = copy earlier
       homing.see(readings)
-      expect homing.passes <= 5 + 2 * reach / layout.word_size()
+      expect homing.passes <= 3 + 2 * reach / layout.word_size()
       expect homing.correction == earlier.correction + homing.next_move
       if broken is some((_, reported)) and reported != Cells {} {
         expect (homing.status, homing.correction) == (:failed, 0)
@@ -113,7 +113,7 @@ test "a repeat in every pass doesn't keep a homing from the far end of its reach
     var tape = Tape.new(layout, [0], -reach)
     homing = tape.home(layout, reach, faults)
     expect homing.status == :succeeded and tape.offset.abs() <= 1
-    expect homing.passes <= 5 + 2 * reach / layout.word_size()
+    expect homing.passes <= 3 + 2 * reach / layout.word_size()
   }
 }
 

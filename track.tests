@@ -373,7 +373,7 @@ test "homing brings back a track that's a whole word out" {
 test "a track and a separate tape are homed alike, even if every word holds 0" {
   var data = List.filled(100, u64(0))
   (data[7], data[8]) = each((u64(12648430), u64(48879)), (u64(0), u64(0)))
-  (start, reach, most_passes) = each((70, 70, 7), (-70, 70, 7), (0, 0, 5))
+  (start, reach, most_passes) = each((70, 70, 5), (-70, 70, 5), (0, 0, 3))
   var track = track_of(Layout.new(64, 6, 2, 6), data, start)
   homed = track.home(reach)
   expect homed.correction == -start and homed.passes <= most_passes
@@ -441,12 +441,12 @@ test "short words are homed within reach, with any one slip made in every pass" 
         track.shift(start - track.offset)
         slips: List<List<Slip>> = List.filled(20, [slip])
         homed = track.home(10, slips) catch failed {
-          expect start.abs() > 10 and failed.passes <= 7
+          expect start.abs() > 10 and failed.passes <= 5
           expect track.offset == start + failed.passes * extra
           continue
         }
 
-        expect track.offset.abs() <= 1 and homed.passes <= 7
+        expect track.offset.abs() <= 1 and homed.passes <= 5
         expect track.offset == start + homed.passes * extra + homed.correction
       }
     }
@@ -468,7 +468,7 @@ test "with any slips, a track is homed just as a separate tape is" (
   data = numbers.map(number => model.fit(number, data_bits))
   var tape = Tape.new(layout, data, start)
   homing = tape.home(layout, reach, passes.map(pass => faults_for(layout, pass)))
-  expect homing.passes <= 5 + 2 * Int(reach) / layout.word_size()
+  expect homing.passes <= 3 + 2 * Int(reach) / layout.word_size()
 
   var track = track_of(layout, data, start)
   homed = track.home(reach, passes.map(pass => slips_for(layout, pass))) catch failed {
