@@ -3,6 +3,7 @@ import tasks
 import ./drawn { DrawnSlip, ManyHeads, Spacing, faults_for }
 import ./model { Fault }
 import ./run_code { DataBits }
+import ./samples { tape_that_sticks }
 import ./tape { Tape }
 
 test "a homing, worked by hand" {
@@ -149,15 +150,6 @@ test "with a head off, short words are homed from any start, with one slip or no
   }
 }
 
-// It's 70 cells behind, and this head reports only 1s from the second pass on.
-fn tape_that_sticks(layout: Layout, head: Int) -> Tape {
-  Tape {
-    ..Tape.new(layout, List.filled(10, u64(0)), -70),
-    stuck: (head, model.row("1".repeat(70))),
-    sticks_after: 1,
-  }
-}
-
 test "a head that sticks at 1 fails a homing at once" {
   heads = each(3, 2)
   layout = Layout.new(64, 6, heads, 6)
@@ -224,58 +216,4 @@ test "so can a head that sticks at 1 partway through a pass" {
   var tape = tape_that_sticks(layout, 0)
   tape.stuck = (0, model.row("0".repeat(10) + "1".repeat(60)))
   expect (tape.home(layout, 100).status, tape.offset) == (:succeeded, -163)
-}
-
-test "a homing that's under way ignores a head once it's switched off" {
-  layout = Layout.new(64, 6, 3, 6)
-  head = each(0..3)
-  var tape = tape_that_sticks(layout, head), homing = Homing.new(layout, 100)
-  tape.step(edit homing, layout)
-  homing.switch_off_head(head)
-  tape.finish(edit homing, layout)
-  expect (homing.status, homing.correction, homing.passes) == (:succeeded, 70, 4)
-  expect tape.offset == 0
-}
-
-// Expects a refusal that changes nothing.
-fn expect_refusal(edit homing: Homing, head: Int, reason: SwitchError) {
-  before = homing
-  expect homing.switch_off_head(head) fails error and error == reason
-  expect homing == before
-}
-
-test "a homing refuses to switch off a head that it can't, and goes on" {
-  (heads, spacing) = each((3, 6), (3, 3), (2, 6))
-  layout = Layout.new(64, 6, heads, spacing)
-  var tape = Tape.new(layout, List.filled(10, u64(0)), -70), homing = Homing.new(layout, 100)
-  tape.step(edit homing, layout)
-  expect_refusal(edit homing, each(-1, 3), :no_such_head)
-  if heads == 2 {
-    expect_refusal(edit homing, each(0, 1), :only_two_heads)
-  } else if spacing == 3 {
-    expect_refusal(edit homing, each(0, 2), :others_too_close)
-  } else {
-    homing.switch_off_head(1)
-    expect_refusal(edit homing, each(0, 1), :one_already_off)
-  }
-
-  tape.finish(edit homing, layout)
-  expect (homing.status, homing.correction, tape.offset) == (:succeeded, 70, 0)
-}
-
-test "a head that was off when a homing began counts as the one that's off" {
-  var layout = Layout.new(64, 6, 4, 6)
-  layout.switch_off_head(2)
-  var homing = Homing.new(layout, 100)
-  expect homing.off_head == 2
-  expect_refusal(edit homing, each(0..4), :one_already_off)
-}
-
-test "switching a head off leaves a homing's answer as it was, once it has ended" {
-  layout = Layout.new(64, 6, 3, 6)
-  var tape = Tape.new(layout, [0], each(-70, 1000))
-  var homing = tape.home(layout, 100)
-  before = homing
-  homing.switch_off_head(0)
-  expect homing == Homing { ..before, off_head: 0 }
 }

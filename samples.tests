@@ -1,6 +1,8 @@
-// The tracks that several subjects' tests start from.
+// The tracks and tapes that several subjects' tests start from.
 
+import ./model
 import ./sliptrack { Layout, Track }
+import ./tape { Tape }
 
 // A track that has a word for each of these numbers, and is `offset` cells ahead.
 pub fn track_of(layout: Layout, data: [u64], offset: Int = 0) -> Track {
@@ -21,4 +23,13 @@ pub fn sample_track(
   var data = List.filled(size, u64(0))
   (data[7], data[8]) = (word_7, word_8)
   track_of(Layout.new(64, 6, heads, 6), data)
+}
+
+// A tape that's 70 cells behind, on which this head reports only 1s from the second pass on.
+pub fn tape_that_sticks(layout: Layout, head: Int) -> Tape {
+  Tape {
+    ..Tape.new(layout, List.filled(10, u64(0)), -70),
+    stuck: (head, model.row("1".repeat(70))),
+    sticks_after: 1,
+  }
 }

@@ -230,56 +230,6 @@ test "a misread cell in a long word is refused, unless a slip explains it" (
   }
 }
 
-test "any one of three heads can be switched off, and then no other" {
-  var layout = Layout.new(64, 6, 3, 6)
-  expect layout.switch_off_head(each(Int.min_value(), -1, 3, Int.max_value())) fails :no_such_head
-  expect layout.off_head is none
-
-  head = each(0..3)
-  layout.switch_off_head(head)
-  expect layout.off_head == head
-  expect layout.switch_off_head(each(0..3)) fails :one_already_off
-  expect layout.off_head == head
-}
-
-test "neither of two heads can be switched off" {
-  var layout = Layout.new(64, 6, 2, 6)
-  expect layout.switch_off_head(each(0, 1)) fails :only_two_heads
-  expect layout.off_head is none
-}
-
-test "a head can be switched off just if the others span the run limit" {
-  (heads, spacing) = (each(3..=5), each(2..=4))
-  max_run = each(2..=(heads - 1) * spacing)
-  for head in 0..heads {
-    var layout = Layout.new(8, max_run, heads, spacing)
-    others = List.filled_by(heads, other => other).filter(other => other != head)
-    if (others[others.size - 1] - others[0]) * spacing >= max_run {
-      expect layout.switch_off_head(head) succeeds
-    } else {
-      expect layout.switch_off_head(head) fails :others_too_close
-      expect layout.off_head is none
-    }
-  }
-}
-
-test "a head can be switched off however many there are" {
-  most = 1 << 56
-  var layout = Layout.new(64, 6, most + 1, 1)
-  head = each(0, 1, most)
-  layout.switch_off_head(head)
-  expect layout.off_head == head and layout.shifts_per_read() == most + 70
-}
-
-test "a refusal to switch a head off says why" {
-  expect SwitchError.all.map(error => "{error}") == [
-    "there's no head with that number",
-    "there are only 2 heads, and it takes both to repair a slip",
-    "a head is off already, and only one can be",
-    "the other heads are too close together to repair a slip",
-  ]
-}
-
 // The heads are as close together as they can be with this one off.
 fn tightest_without(head: Int, data_bits: Int, max_run: Int, heads: Int) -> Layout {
   gaps = if 0 < head < heads - 1 { heads - 1 } else { heads - 2 }

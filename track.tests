@@ -415,46 +415,6 @@ test "with another head off, that slip is corrected at once" {
   expect track.read(7, [:skip(74)]) == Mended { data: 12648430, correction: -1 }
 }
 
-test "a lost track stays lost and in its place when a head is switched off, and then recovers" {
-  var track = sample_track(heads: 3)
-  expect track.read(7, [:skip(20), :skip(40)]) fails :beyond_repair
-  track.switch_off_head(1)
-  expect track.is_lost and track.offset == 2
-
-  recovered = track.read_recovering(7, 100, 3)
-  expect (recovered.data, recovered.correction, recovered.homings) == (12648430, -2, 1)
-  expect track.read(8).data == 48879
-}
-
-test "a track refuses to switch off a head that it can't" {
-  var track = sample_track(heads: 3)
-  expect track.switch_off_head(each(-1, 3)) fails :no_such_head
-  expect track.layout.off_head is none
-  track.switch_off_head(1)
-  expect track.switch_off_head(each(0..3)) fails :one_already_off
-  expect track.layout.off_head == 1
-
-  var with_two = Track.new(Layout.new(64, 6, 2, 6), 10)
-  expect with_two.switch_off_head(each(0, 1)) fails :only_two_heads
-  var crowded = Track.new(Layout.new(64, 6, 3, 5), 10)
-  expect crowded.switch_off_head(each(0, 2)) fails :others_too_close
-  expect crowded.switch_off_head(1) succeeds
-}
-
-test "switching a head off leaves the raw readings as they were" (offset: i8, pass: DrawnPass) {
-  var all_on = sample_track(heads: 3)
-  all_on.shift(offset)
-  slips = slips_for(all_on.layout, pass)
-  for head in 0..3 {
-    var track = copy all_on, other = copy all_on
-    track.switch_off_head(head)
-    expect track.offset == offset and not track.is_lost
-    for index in 0..10 {
-      expect track.sense(index, slips) == other.sense(index, slips)
-    }
-  }
-}
-
 test "every three slips in a row are mended with a head off, even if a slip was waiting" {
   (data_bits, max_run, heads, spacing) = each((3, 2, 3, 2), (1, 3, 3, 12), (3, 4, 4, 2))
   var track = Track.new(Layout.new(data_bits, max_run, heads, spacing), 3)
