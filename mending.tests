@@ -1,78 +1,8 @@
+// What `Layout.mend` makes of the readings that the model gives.
+
 import ./drawn { HeadCount, ManyHeads }
 import ./model
-
-fn refusal(max_run: Int, heads: Int, spacing: Int) -> SetupError? {
-  _ = Layout.new(64, max_run, heads, spacing) catch e { return e }
-  none
-}
-
-test "heads that are too close are refused, with the least spacing that would do" {
-  max_run = each(2..=12)
-  heads = each(2..=6)
-  var least = 1
-  while (heads - 1) * least < max_run { least += 1 }
-
-  expect Layout.new(64, max_run, heads, least) succeeds
-  for spacing in [least - 1, 0, -1, Int.min_value()] {
-    expect refusal(max_run, heads, spacing) == :spacing_too_small(least)
-  }
-}
-
-test "a layout that makes no sense is refused" {
-  expect Layout.new(each(-1, 0, 65), 6, 2, 6) fails :data_bits_out_of_range
-  expect Layout.new(64, each(-1, 0, 1), 2, 6) fails :run_limit_too_small
-  expect Layout.new(64, 6, each(Int.min_value(), 0, 1), 6) fails :too_few_heads
-  expect Layout.new(64, 6, each(2, Int.max_value()), Int.max_value()) fails :span_too_large
-}
-
-test "heads may span 2^56 cells and no more, however many there are" {
-  most = 1 << 56
-  expect Layout.new(64, 6, 2, most).spacing == most
-  expect Layout.new(64, 6, most + 1, 1).heads == most + 1
-  expect Layout.new(64, 6, 2, most + 1) fails :span_too_large
-  expect Layout.new(64, 6, most + 2, 1) fails :span_too_large
-}
-
-test "no spacing is suggested if even the least would make the span too large" {
-  most = 1 << 56
-  (max_run, heads) = each((Int.max_value(), 2), (most + 1, 2), (most, 4), (6, most + 2))
-  expect refusal(max_run, heads, each(-1, 0, 6)) == :span_too_large
-
-  expect refusal(most, 2, 6) == :spacing_too_small(most)
-  expect refusal(most - 1, 4, 6) == :spacing_too_small(most / 3)
-  expect refusal(6, most + 1, 0) == :spacing_too_small(1)
-}
-
-test "the advice on spacing counts one cell or several" {
-  expect "{SetupError.spacing_too_small(1)}" == "the heads have to be at least 1 cell apart"
-  expect "{SetupError.spacing_too_small(6)}" == "the heads have to be at least 6 cells apart"
-}
-
-test "the sizes of words for 64 bits" {
-  for (max_run, size) in [(2, 95), (3, 76), (4, 70), (5, 68), (6, 67), (64, 67), (66, 67)] {
-    expect Layout.new(64, max_run, 2, max_run).word_size() == size
-  }
-}
-
-test "a word and its blanks take at most three cells more than an end mark and two blanks need" {
-  max_run = each(2..=70)
-  for data_bits in 1..=64 {
-    size = Layout.new(data_bits, max_run, 2, max_run).reading_size()
-
-    // No word that saves a fourth cell could hold the data.
-    expect model.count_end_marked(size - 2 - 4, max_run) < i128(1) << data_bits
-  }
-}
-
-test "data that's too wide is refused, and isn't cut short" {
-  byte = Layout.new(8, 3, 2, 3)
-  expect byte.decode(byte.encode(255)) == 255
-  expect byte.encode(256) fails TooWide { max_data: 255 }
-}
-
-test "a word of zeros is stored with no runs at all" {
-  expect Layout.new(4, 3, 2, 3).encode(0) == model.row("1010101")
-}
+import ./sliptrack { Cells, Layout, Mended, Track }
 
 // Every way to read a word with one slip or none, on a track that begins at most one cell out of
 // line, and what mending it should give. The word is the last on the tape, or between two others.
@@ -113,9 +43,30 @@ fn single_slips(layout: Layout, data: u64) -> List<(List<Cells>, Mended)> {
   cases
 }
 
+type Limit = Int where 2 <= it <= 66
+
 fn tightest(data_bits: Int, max_run: Int, heads: Int) -> Layout {
   Layout.new(data_bits, max_run, heads, max_run.ceil_div(heads - 1))
 }
+
+// The heads are as close together as they can be with this one off.
+fn tightest_without(head: Int, data_bits: Int, max_run: Int, heads: Int) -> Layout {
+  gaps = if 0 < head < heads - 1 { heads - 1 } else { heads - 2 }
+  var layout = Layout.new(data_bits, max_run, heads, max_run.ceil_div(gaps))
+  layout.switch_off_head(head)
+  layout
+}
+
+fn with_reading(take readings: List<Cells>, head: Int, reading: Cells) -> List<Cells> {
+  readings[head] = reading
+  readings
+}
+
+fn outcome(layout: Layout, readings: [Cells]) -> Mended? {
+  layout.mend(readings) catch :beyond_repair { none }
+}
+
+// One slip.
 
 test "every slip in every short word is mended" {
   layout = tightest(each(1, 2, 6), each(2..=5), each(2, 3))
@@ -131,12 +82,39 @@ test "heads that are farther apart than a word is long can still mend it" {
   }
 }
 
-type Limit = Int where 2 <= it <= 66
-
 test "every slip in a word of 64 bits is mended" (max_run: Limit, heads: HeadCount, data: u64) {
   layout = tightest(64, max_run, heads)
   for (readings, mended) in single_slips(layout, data) { expect layout.mend(readings) == mended }
 }
+
+test "every slip in every short word is mended with a head off" {
+  heads = each(3, 4)
+  head = each(0..heads)
+  layout = tightest_without(head, each(1, 2, 6), each(2..=5), heads)
+  for data in 0..=layout.max_data() {
+    for (readings, mended) in single_slips(layout, data) {
+      for reported in [readings[head], Cells {}, Cells {}.bit_not()] {
+        expect layout.mend(with_reading(readings, head, reported)) == mended
+      }
+    }
+  }
+}
+
+test "every slip in a word of 64 bits is mended, whatever a head that's off reports" (
+  max_run: Limit,
+  heads: ManyHeads,
+  choice: u8,
+  data: u64,
+  reported: Cells,
+) {
+  head = Int(choice) % heads
+  layout = tightest_without(head, 64, max_run, heads)
+  for (readings, mended) in single_slips(layout, data) {
+    expect layout.mend(with_reading(readings, head, reported)) == mended
+  }
+}
+
+// Heads that are too close.
 
 // Whether two words can give the same readings to heads that span one cell less than the limit,
 // with one slip from one of these starts.
@@ -169,13 +147,11 @@ test "nor could they with any limit below the data size, once a slip is waiting"
   expect is_ambiguous(data_bits, each(2..data_bits), starts: [-1, 0, 1], extras: [-1, 1])
 }
 
+// Readings that no slip explains.
+
 test "there has to be a reading for each head" {
   expect tightest(8, 4, 3)
     .mend(List.filled(each(0, 2, 4), Cells {})) fails :wrong_number_of_readings
-}
-
-fn outcome(layout: Layout, readings: [Cells]) -> Mended? {
-  layout.mend(readings) catch :beyond_repair { none }
 }
 
 test "of all that two heads could report, just what one slip explains is accepted" {
@@ -211,65 +187,6 @@ test "a middle head is believed only if it saw the same slip" {
   }
 }
 
-test "a misread cell in a long word is refused, unless a slip explains it" (
-  max_run: Limit,
-  heads: HeadCount,
-  data: u64,
-  choices: [u16; 2],
-) {
-  layout = tightest(64, max_run, heads)
-  cases = single_slips(layout, data)
-  (genuine, _) = cases[Int(choices[0]) % cases.size]
-  head = Int(choices[1]) % heads
-  for place in 0..128 {
-    var readings = copy genuine
-    readings[head] = readings[head].bit_xor(Cells { low: 1 }.shl(place))
-    if outcome(layout, readings) is some(mended) {
-      expect single_slips(layout, mended.data).has((readings, mended))
-    }
-  }
-}
-
-// The heads are as close together as they can be with this one off.
-fn tightest_without(head: Int, data_bits: Int, max_run: Int, heads: Int) -> Layout {
-  gaps = if 0 < head < heads - 1 { heads - 1 } else { heads - 2 }
-  var layout = Layout.new(data_bits, max_run, heads, max_run.ceil_div(gaps))
-  layout.switch_off_head(head)
-  layout
-}
-
-fn with_reading(take readings: List<Cells>, head: Int, reading: Cells) -> List<Cells> {
-  readings[head] = reading
-  readings
-}
-
-test "every slip in every short word is mended with a head off" {
-  heads = each(3, 4)
-  head = each(0..heads)
-  layout = tightest_without(head, each(1, 2, 6), each(2..=5), heads)
-  for data in 0..=layout.max_data() {
-    for (readings, mended) in single_slips(layout, data) {
-      for reported in [readings[head], Cells {}, Cells {}.bit_not()] {
-        expect layout.mend(with_reading(readings, head, reported)) == mended
-      }
-    }
-  }
-}
-
-test "every slip in a word of 64 bits is mended, whatever a head that's off reports" (
-  max_run: Limit,
-  heads: ManyHeads,
-  choice: u8,
-  data: u64,
-  reported: Cells,
-) {
-  head = Int(choice) % heads
-  layout = tightest_without(head, 64, max_run, heads)
-  for (readings, mended) in single_slips(layout, data) {
-    expect layout.mend(with_reading(readings, head, reported)) == mended
-  }
-}
-
 test "the heads that are on are believed only if they saw the same slip" {
   head = each(0..4)
   layout = tightest_without(head, 3, each(2, 4), 4)
@@ -285,6 +202,25 @@ test "the heads that are on are believed only if they saw the same slip" {
     for low in 0..1 << layout.reading_size() {
       readings = with_reading(genuine, misreading, Cells { low: u64(low) })
       expect outcome(layout, readings) == expected.get(readings)
+    }
+  }
+}
+
+test "a misread cell in a long word is refused, unless a slip explains it" (
+  max_run: Limit,
+  heads: HeadCount,
+  data: u64,
+  choices: [u16; 2],
+) {
+  layout = tightest(64, max_run, heads)
+  cases = single_slips(layout, data)
+  (genuine, _) = cases[Int(choices[0]) % cases.size]
+  head = Int(choices[1]) % heads
+  for place in 0..128 {
+    var readings = copy genuine
+    readings[head] = readings[head].bit_xor(Cells { low: 1 }.shl(place))
+    if outcome(layout, readings) is some(mended) {
+      expect single_slips(layout, mended.data).has((readings, mended))
     }
   }
 }
