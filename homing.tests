@@ -1,10 +1,15 @@
+// Homing a simulator of one's own, and homing a Track.
+
 import sim
 import tasks
-import ./drawn { DrawnSlip, ManyHeads, Spacing, faults_for }
+import ./drawn { DrawnPasses, DrawnSlip, HeadCount, ManyHeads, Spacing, faults_for, slips_for }
 import ./model { Fault }
 import ./run_code { DataBits }
-import ./samples { tape_that_sticks }
+import ./samples { sample_track, tape_that_sticks, track_of }
+import ./sliptrack { Homed, HomingFailed, Mended, Slip, Track }
 import ./tape { Tape }
+
+// A Homing and a separate tape.
 
 test "a homing, worked by hand" {
   // A word has 7 cells. The track is 3 ahead, so the first pass begins 12 cells before it does.
@@ -22,6 +27,13 @@ test "there has to be a reading for each head, and a pass without them doesn't c
   before = homing
   expect homing.see(List.filled(each(0, 2, 4), Cells {})) fails :wrong_number_of_readings
   expect homing == before
+}
+
+test "a head that's off still has to have a reading" {
+  var layout = Layout.new(64, 6, 3, 6)
+  layout.switch_off_head(each(0..3))
+  var homing = Homing.new(layout, 5)
+  expect homing.see(List.filled(each(2, 4), Cells {})) fails :wrong_number_of_readings
 }
 
 test "a homing that has ended takes no more readings" {
@@ -107,36 +119,6 @@ test "short words are homed from any start, with every choice of one slip or non
   }
 }
 
-test "a repeat in every pass doesn't keep a homing from the far end of its reach" {
-  layout = Layout.new(each(1, 3, 64), 3, 2, 3)
-  faults: List<List<Fault>> = List.filled(100, [Fault { shift: 0, extra: -1 }])
-  for reach in 0..=100 {
-    var tape = Tape.new(layout, [0], -reach)
-    homing = tape.home(layout, reach, faults)
-    expect homing.status == :succeeded and tape.offset.abs() <= 1
-    expect homing.passes <= 3 + 2 * reach / layout.word_size()
-  }
-}
-
-test "a head that's stuck at 1 spoils a homing until it's switched off" {
-  var layout = Layout.new(64, 6, 3, 6)
-  var tape = Tape.new(layout, [0, 0, 0, 0, 0, 0, 0, 12648430, 48879, 0], 70)
-  head = each(0, 2)
-  tape.stuck = (head, model.row("1".repeat(70)))
-  expect tape.home(layout, 70).status == :failed
-
-  layout.switch_off_head(head)
-  homing = tape.home(layout, 70)
-  expect (homing.status, homing.correction, tape.offset) == (:succeeded, -70, 0)
-}
-
-test "a head that's off still has to have a reading" {
-  var layout = Layout.new(64, 6, 3, 6)
-  layout.switch_off_head(each(0..3))
-  var homing = Homing.new(layout, 5)
-  expect homing.see(List.filled(each(2, 4), Cells {})) fails :wrong_number_of_readings
-}
-
 test "with a head off, short words are homed from any start, with one slip or none in each pass" {
   (data_bits, max_run, heads, spacing) = each((1, 2, 3, 2), (1, 2, 4, 1), (2, 2, 3, 12))
   var layout = Layout.new(data_bits, max_run, heads, spacing)
@@ -150,12 +132,149 @@ test "with a head off, short words are homed from any start, with one slip or no
   }
 }
 
+test "a repeat in every pass doesn't keep a homing from the far end of its reach" {
+  layout = Layout.new(each(1, 3, 64), 3, 2, 3)
+  faults: List<List<Fault>> = List.filled(100, [Fault { shift: 0, extra: -1 }])
+  for reach in 0..=100 {
+    var tape = Tape.new(layout, [0], -reach)
+    homing = tape.home(layout, reach, faults)
+    expect homing.status == :succeeded and tape.offset.abs() <= 1
+    expect homing.passes <= 3 + 2 * reach / layout.word_size()
+  }
+}
+
+test "with working heads and one slip a pass, the middle heads change nothing about a homing" (
+  data_bits: DataBits,
+  heads: ManyHeads,
+  spacing: Spacing,
+  numbers: [u64; 2],
+  start: i8,
+  reach: u8,
+  one_each: List<DrawnSlip>,
+) {
+  layout = Layout.new(data_bits, spacing, heads, spacing)
+  outer = Layout.new(data_bits, spacing, 2, (heads - 1) * spacing)
+  faults = one_each.map(slip => faults_for(layout, [slip]))
+  var tape = Tape.new(layout, numbers.map(number => model.fit(number, data_bits)), start)
+  var twin = copy tape
+  expect tape.home(layout, reach, faults).status == twin.home(outer, reach, faults).status
+  expect tape == twin
+}
+
+// A Track.
+
+test "homing brings back a track that's a whole word out" {
+  var track = sample_track()
+  track.shift(70)
+  expect track.read(7).data == 48879
+  expect track.home(70).correction == -70
+  expect track.read(7) == Mended { data: 12648430, correction: 0 }
+}
+
+test "a track and a separate tape are homed alike, even if every word holds 0" {
+  var data = List.filled(100, u64(0))
+  (data[7], data[8]) = each((u64(12648430), u64(48879)), (u64(0), u64(0)))
+  (start, reach, most_passes) = each((70, 70, 5), (-70, 70, 5), (0, 0, 3))
+  var track = track_of(Layout.new(64, 6, 2, 6), data, start)
+  homed = track.home(reach)
+  expect homed.correction == -start and homed.passes <= most_passes
+  expect track.offset == 0 and not track.is_lost
+
+  var tape = Tape.new(track.layout, data, start)
+  homing = tape.home(track.layout, reach)
+  expect homing.status == :succeeded and tape.offset == 0
+  expect Homed { correction: homing.correction, passes: homing.passes } == homed
+}
+
+test "a failed homing leaves the track where it was and lost, until one succeeds" {
+  var track = sample_track(size: 100)
+  start = each(1_000_000, -1_000_000, 700)
+  track.shift(start)
+  expect track.home(100) fails HomingFailed { .. }
+  expect track.offset == start and track.is_lost
+  expect track.home(1_000_000).correction == -start
+  expect track.offset == 0 and not track.is_lost
+}
+
+test "a track with no words can't be homed" {
+  var track = Track.new(Layout.new(64, 6, 2, 6), 0)
+  start = each(0, 70)
+  track.shift(start)
+  expect track.home(each(0..=140)) fails HomingFailed { .. }
+  expect track.offset == start and track.is_lost
+}
+
+test "short words are homed within reach, with any one slip made in every pass" {
+  var track = Track.new(Layout.new(3, 2, 2, 2), each(1, 3))
+  data = u64(each(0..8))
+  for index in 0..track.size() { track.write(index, data) }
+  for start in -40..=40 {
+    for shift in 0..track.layout.shifts_per_read() {
+      for (slip, extra) in [(Slip.skip(shift), 1), (Slip.repeat(shift), -1)] {
+        track.shift(start - track.offset)
+        slips: List<List<Slip>> = List.filled(20, [slip])
+        homed = track.home(10, slips) catch failed {
+          expect start.abs() > 10 and failed.passes <= 5
+          expect track.offset == start + failed.passes * extra
+          continue
+        }
+
+        expect track.offset.abs() <= 1 and homed.passes <= 5
+        expect track.offset == start + homed.passes * extra + homed.correction
+      }
+    }
+  }
+}
+
+type Numbers = List<u64> where it.size <= 4
+
+test "with any slips, a track is homed just as a separate tape is" (
+  data_bits: DataBits,
+  heads: HeadCount,
+  spacing: Spacing,
+  numbers: Numbers,
+  start: i8,
+  reach: u8,
+  passes: DrawnPasses,
+) {
+  layout = Layout.new(data_bits, spacing, heads, spacing)
+  data = numbers.map(number => model.fit(number, data_bits))
+  var tape = Tape.new(layout, data, start)
+  homing = tape.home(layout, reach, passes.map(pass => faults_for(layout, pass)))
+  expect homing.passes <= 3 + 2 * Int(reach) / layout.word_size()
+
+  var track = track_of(layout, data, start)
+  homed = track.home(reach, passes.map(pass => slips_for(layout, pass))) catch failed {
+    Homed { correction: 0, passes: failed.passes }
+  }
+
+  expect homed == Homed { correction: homing.correction, passes: homing.passes }
+  expect track.offset == tape.offset and track.is_lost == (homing.status == :failed)
+
+  track.shift(-track.offset)
+  for index, number in data { expect track.read(index).data == number }
+}
+
+// A head that's stuck and still on.
+
 test "a head that sticks at 1 fails a homing at once" {
   heads = each(3, 2)
   layout = Layout.new(64, 6, heads, 6)
   var tape = tape_that_sticks(layout, each(0..heads))
   homing = tape.home(layout, 100)
   expect (homing.status, homing.passes, tape.offset) == (:failed, 2, -70)
+}
+
+test "a head that's stuck at 1 spoils a homing until it's switched off" {
+  var layout = Layout.new(64, 6, 3, 6)
+  var tape = Tape.new(layout, [0, 0, 0, 0, 0, 0, 0, 12648430, 48879, 0], 70)
+  head = each(0, 2)
+  tape.stuck = (head, model.row("1".repeat(70)))
+  expect tape.home(layout, 70).status == :failed
+
+  layout.switch_off_head(head)
+  homing = tape.home(layout, 70)
+  expect (homing.status, homing.correction, tape.offset) == (:succeeded, -70, 0)
 }
 
 test "three heads find the place though one reports only 0s, and a skip hides the mark from another" {
@@ -183,24 +302,6 @@ test "with three heads on, short words are never homed wrongly, whichever sticks
       expect_good_homings(layout, tape.cells, start, reach, (head, reported))
     }
   }
-}
-
-test "with working heads and one slip a pass, the middle heads change nothing about a homing" (
-  data_bits: DataBits,
-  heads: ManyHeads,
-  spacing: Spacing,
-  numbers: [u64; 2],
-  start: i8,
-  reach: u8,
-  one_each: List<DrawnSlip>,
-) {
-  layout = Layout.new(data_bits, spacing, heads, spacing)
-  outer = Layout.new(data_bits, spacing, 2, (heads - 1) * spacing)
-  faults = one_each.map(slip => faults_for(layout, [slip]))
-  var tape = Tape.new(layout, numbers.map(number => model.fit(number, data_bits)), start)
-  var twin = copy tape
-  expect tape.home(layout, reach, faults).status == twin.home(outer, reach, faults).status
-  expect tape == twin
 }
 
 test "one of only two heads that's stuck at 0 can still mislead a homing, as README.md says" {

@@ -1,10 +1,11 @@
-import ./drawn {
-  DrawnPass, DrawnPasses, DrawnSlip, HeadCount, Near, Spacing, Word, faults_for, slips_for,
-}
+// Sensing, writing and plain reads.
+
+import ./drawn { DrawnPass, DrawnSlip, HeadCount, Near, Spacing, Word, faults_for, slips_for }
 import ./model
 import ./run_code { DataBits }
 import ./samples { sample_track, track_of }
-import ./tape { Tape }
+
+// Sensing.
 
 test "each head sees the same slip at a different place" {
   var track = Track.new(Layout.new(3, 2, 2, 2), 1)
@@ -45,25 +46,7 @@ test "the heads see what they would on a tape that moves a cell at a time" (
   }
 }
 
-test "with any slips, a read gives just what the heads' readings are mended to" (
-  data_bits: DataBits,
-  spacing: Spacing,
-  number: u64,
-  offset: Near,
-  pass: DrawnPass,
-) {
-  layout = Layout.new(data_bits, spacing, 2, spacing)
-  data = model.fit(number, data_bits)
-  tape = model.tape([layout.encode(data), layout.encode(0)], layout.word_size())
-  (slips, faults) = (slips_for(layout, pass), faults_for(layout, pass))
-  readings = model.sweep(tape, offset, layout.word_size() + 3, 2, spacing, faults)
-  expected: Mended? = layout.mend(readings) catch :beyond_repair { none }
-
-  var track = track_of(layout, [data, 0], offset)
-  mended: Mended? = track.read(0, slips) catch :beyond_repair { none }
-  expect mended == expected
-  expect track.offset == offset + faults.sum(fault => fault.extra) + (expected?.correction else 0)
-}
+// Writing.
 
 test "a write that's refused leaves the word as it was" {
   var track = Track.new(Layout.new(8, 3, 2, 3), 1)
@@ -98,6 +81,15 @@ test "a slip that's waiting is still corrected after a write" {
   expect track.offset == 0
 }
 
+// Reads with one slip or none.
+
+test "a slip inside a word is corrected at once" {
+  var track = sample_track()
+  expect track.read(7, [:skip(30)]) == Mended { data: 12648430, correction: -1 }
+  expect track.read(7, [:repeat(30)]) == Mended { data: 12648430, correction: 1 }
+  expect track.read(7) == Mended { data: 12648430, correction: 0 }
+}
+
 type Use = write(Word, u64) | read(Word) | read_with_slip(Word, DrawnSlip)
 
 test "a track that slips once in a read acts like a plain list" (
@@ -129,108 +121,6 @@ test "a track that slips once in a read acts like a plain list" (
 
     expect track.offset == 0
   }
-}
-
-test "a slip after the whole word has passed is corrected by the next read" (a: u64, b: u64) {
-  var track = Track.new(Layout.new(64, 6, 2, 6), 2)
-  track.write(0, a)
-  track.write(1, b)
-  last_shift = track.layout.shifts_per_read() - 1
-  (slip, correction) =
-    each((Slip.skip(last_shift - 1), -1), (Slip.skip(last_shift), -1), (Slip.repeat(last_shift), 1))
-
-  expect track.read(0, [slip]) == Mended { data: a, correction: 0 }
-  expect track.read(1) == Mended { data: b, correction }
-  expect track.offset == 0
-}
-
-test "two slips the same way are refused, and leave the track where they put it" (data: u64) {
-  var track = Track.new(Layout.new(64, 6, 2, 6), 1)
-  track.write(0, data)
-  expect track.read(0, [:skip(20), :skip(40)]) fails :beyond_repair
-  expect track.offset == 2
-
-  track.shift(-2)
-  expect track.read(0) == Mended { data, correction: 0 }
-}
-
-test "the last shifts can slip even if the heads are as far apart as they may be" {
-  var track = Track.new(Layout.new(64, 6, 2, 1 << 56), 1)
-  track.write(0, 77)
-  last = track.layout.shifts_per_read() - 1
-  expect track.read(0, [:skip(last - 30)]) == Mended { data: 77, correction: -1 }
-  expect track.read(0, [:repeat(last)]) == Mended { data: 77, correction: 0 }
-  expect track.read(0) == Mended { data: 77, correction: 1 }
-}
-
-// Makes these reads, and returns their data and the sum of their corrections.
-fn read_all(edit track: Track, reads: [(Int, List<Slip>)]) -> (List<u64>, Int) {
-  var data = List<u64>(), corrections = 0
-  for (index, slips) in reads {
-    mended = track.read(index, slips)
-    data.push(mended.data)
-    corrections += mended.correction
-  }
-
-  (data, corrections)
-}
-
-test "a skip in the last shift doesn't cost the next read its repair" {
-  var track = sample_track()
-  last = track.layout.shifts_per_read() - 1
-  (slip, total) = each((Slip.skip(30), -2), (Slip.repeat(30), 0))
-  (data, corrections) = read_all(edit track, [(7, [:skip(last)]), (8, [slip]), (8, [])])
-  expect data == [12648430, 48879, 48879]
-  expect corrections == total
-  expect track.offset == 0
-}
-
-test "a repeat in the last shift, on a track that's ahead, doesn't cost the next read its repair" {
-  var track = sample_track()
-  last = track.layout.shifts_per_read() - 1
-  (data, corrections) =
-    read_all(edit track, [(7, [:skip(last)]), (8, [:repeat(last)]), (7, [:repeat(30)]), (7, [])])
-
-  expect data == [12648430, 48879, 12648430, 12648430]
-  expect corrections == 1
-}
-
-test "a skip in the last shift and one in the next read's first are both corrected" {
-  var track = sample_track(size: 100)
-  last = track.layout.shifts_per_read() - 1
-  (data, corrections) = read_all(edit track, [(7, [:skip(last)]), (8, [:skip(0)]), (99, [])])
-  expect data == [12648430, 48879, 0]
-  expect corrections == -2
-}
-
-test "a slip inside a word is corrected at once" {
-  var track = sample_track()
-  expect track.read(7, [:skip(30)]) == Mended { data: 12648430, correction: -1 }
-  expect track.read(7, [:repeat(30)]) == Mended { data: 12648430, correction: 1 }
-  expect track.read(7) == Mended { data: 12648430, correction: 0 }
-}
-
-test "a refused read makes the track lost, and a mended one doesn't" {
-  var track = sample_track()
-  expect not track.is_lost
-  expect track.read(7, [:skip(30)]) succeeds
-  expect not track.is_lost
-  expect track.read(7, [:skip(20), :skip(40)]) fails :beyond_repair
-  expect track.is_lost
-}
-
-test "writing, sensing, moving and good reads leave a track as lost as it was" {
-  var track = sample_track()
-  was_lost = each(false, true)
-  if was_lost {
-    expect track.read(7, [:skip(20), :skip(40)]) fails :beyond_repair
-  }
-
-  expect track.read(7) == Mended { data: 12648430, correction: if was_lost { -2 } else { 0 } }
-  track.write(7, 5)
-  _ = track.sense(7, [:skip(20), :skip(40)])
-  track.shift(-2)
-  expect track.is_lost == was_lost
 }
 
 // What every read with one slip or none has to do, whatever reads came before it.
@@ -297,98 +187,6 @@ test "every three slips in a row are mended, in any short word between any other
   }
 }
 
-test "homing brings back a track that's a whole word out" {
-  var track = sample_track()
-  track.shift(70)
-  expect track.read(7).data == 48879
-  expect track.home(70).correction == -70
-  expect track.read(7) == Mended { data: 12648430, correction: 0 }
-}
-
-test "a track and a separate tape are homed alike, even if every word holds 0" {
-  var data = List.filled(100, u64(0))
-  (data[7], data[8]) = each((u64(12648430), u64(48879)), (u64(0), u64(0)))
-  (start, reach, most_passes) = each((70, 70, 5), (-70, 70, 5), (0, 0, 3))
-  var track = track_of(Layout.new(64, 6, 2, 6), data, start)
-  homed = track.home(reach)
-  expect homed.correction == -start and homed.passes <= most_passes
-  expect track.offset == 0 and not track.is_lost
-
-  var tape = Tape.new(track.layout, data, start)
-  homing = tape.home(track.layout, reach)
-  expect homing.status == :succeeded and tape.offset == 0
-  expect Homed { correction: homing.correction, passes: homing.passes } == homed
-}
-
-test "a failed homing leaves the track where it was and lost, until one succeeds" {
-  var track = sample_track(size: 100)
-  start = each(1_000_000, -1_000_000, 700)
-  track.shift(start)
-  expect track.home(100) fails HomingFailed { .. }
-  expect track.offset == start and track.is_lost
-  expect track.home(1_000_000).correction == -start
-  expect track.offset == 0 and not track.is_lost
-}
-
-test "a track with no words can't be homed" {
-  var track = Track.new(Layout.new(64, 6, 2, 6), 0)
-  start = each(0, 70)
-  track.shift(start)
-  expect track.home(each(0..=140)) fails HomingFailed { .. }
-  expect track.offset == start and track.is_lost
-}
-
-test "short words are homed within reach, with any one slip made in every pass" {
-  var track = Track.new(Layout.new(3, 2, 2, 2), each(1, 3))
-  data = u64(each(0..8))
-  for index in 0..track.size() { track.write(index, data) }
-  for start in -40..=40 {
-    for shift in 0..track.layout.shifts_per_read() {
-      for (slip, extra) in [(Slip.skip(shift), 1), (Slip.repeat(shift), -1)] {
-        track.shift(start - track.offset)
-        slips: List<List<Slip>> = List.filled(20, [slip])
-        homed = track.home(10, slips) catch failed {
-          expect start.abs() > 10 and failed.passes <= 5
-          expect track.offset == start + failed.passes * extra
-          continue
-        }
-
-        expect track.offset.abs() <= 1 and homed.passes <= 5
-        expect track.offset == start + homed.passes * extra + homed.correction
-      }
-    }
-  }
-}
-
-type Numbers = List<u64> where it.size <= 4
-
-test "with any slips, a track is homed just as a separate tape is" (
-  data_bits: DataBits,
-  heads: HeadCount,
-  spacing: Spacing,
-  numbers: Numbers,
-  start: i8,
-  reach: u8,
-  passes: DrawnPasses,
-) {
-  layout = Layout.new(data_bits, spacing, heads, spacing)
-  data = numbers.map(number => model.fit(number, data_bits))
-  var tape = Tape.new(layout, data, start)
-  homing = tape.home(layout, reach, passes.map(pass => faults_for(layout, pass)))
-  expect homing.passes <= 3 + 2 * Int(reach) / layout.word_size()
-
-  var track = track_of(layout, data, start)
-  homed = track.home(reach, passes.map(pass => slips_for(layout, pass))) catch failed {
-    Homed { correction: 0, passes: failed.passes }
-  }
-
-  expect homed == Homed { correction: homing.correction, passes: homing.passes }
-  expect track.offset == tape.offset and track.is_lost == (homing.status == :failed)
-
-  track.shift(-track.offset)
-  for index, number in data { expect track.read(index).data == number }
-}
-
 test "a track mends its reads with any one of three heads off" {
   var track = sample_track(heads: 3)
   expect track.layout.off_head is none
@@ -398,6 +196,82 @@ test "a track mends its reads with any one of three heads off" {
   expect track.read(7) == Mended { data: 12648430, correction: 0 }
   expect track.read(7, [:skip(30)]) == Mended { data: 12648430, correction: -1 }
   expect track.read(7, [:repeat(30)]) == Mended { data: 12648430, correction: 1 }
+}
+
+test "every three slips in a row are mended with a head off, even if a slip was waiting" {
+  (data_bits, max_run, heads, spacing) = each((3, 2, 3, 2), (1, 3, 3, 12), (3, 4, 4, 2))
+  var track = Track.new(Layout.new(data_bits, max_run, heads, spacing), 3)
+  track.shift(each(-1..=1))
+  track.switch_off_head(each(0..heads))
+  index = each(0..3)
+  for stored in 0..=track.layout.max_data() {
+    track.write(index, stored)
+    expect_good_reads(edit track, index, stored, 3)
+  }
+}
+
+// Slips that wait.
+
+test "a slip after the whole word has passed is corrected by the next read" (a: u64, b: u64) {
+  var track = Track.new(Layout.new(64, 6, 2, 6), 2)
+  track.write(0, a)
+  track.write(1, b)
+  last_shift = track.layout.shifts_per_read() - 1
+  (slip, correction) =
+    each((Slip.skip(last_shift - 1), -1), (Slip.skip(last_shift), -1), (Slip.repeat(last_shift), 1))
+
+  expect track.read(0, [slip]) == Mended { data: a, correction: 0 }
+  expect track.read(1) == Mended { data: b, correction }
+  expect track.offset == 0
+}
+
+test "the last shifts can slip even if the heads are as far apart as they may be" {
+  var track = Track.new(Layout.new(64, 6, 2, 1 << 56), 1)
+  track.write(0, 77)
+  last = track.layout.shifts_per_read() - 1
+  expect track.read(0, [:skip(last - 30)]) == Mended { data: 77, correction: -1 }
+  expect track.read(0, [:repeat(last)]) == Mended { data: 77, correction: 0 }
+  expect track.read(0) == Mended { data: 77, correction: 1 }
+}
+
+// Makes these reads, and returns their data and the sum of their corrections.
+fn read_all(edit track: Track, reads: [(Int, List<Slip>)]) -> (List<u64>, Int) {
+  var data = List<u64>(), corrections = 0
+  for (index, slips) in reads {
+    mended = track.read(index, slips)
+    data.push(mended.data)
+    corrections += mended.correction
+  }
+
+  (data, corrections)
+}
+
+test "a skip in the last shift doesn't cost the next read its repair" {
+  var track = sample_track()
+  last = track.layout.shifts_per_read() - 1
+  (slip, total) = each((Slip.skip(30), -2), (Slip.repeat(30), 0))
+  (data, corrections) = read_all(edit track, [(7, [:skip(last)]), (8, [slip]), (8, [])])
+  expect data == [12648430, 48879, 48879]
+  expect corrections == total
+  expect track.offset == 0
+}
+
+test "a repeat in the last shift, on a track that's ahead, doesn't cost the next read its repair" {
+  var track = sample_track()
+  last = track.layout.shifts_per_read() - 1
+  (data, corrections) =
+    read_all(edit track, [(7, [:skip(last)]), (8, [:repeat(last)]), (7, [:repeat(30)]), (7, [])])
+
+  expect data == [12648430, 48879, 12648430, 12648430]
+  expect corrections == 1
+}
+
+test "a skip in the last shift and one in the next read's first are both corrected" {
+  var track = sample_track(size: 100)
+  last = track.layout.shifts_per_read() - 1
+  (data, corrections) = read_all(edit track, [(7, [:skip(last)]), (8, [:skip(0)]), (99, [])])
+  expect data == [12648430, 48879, 0]
+  expect corrections == -2
 }
 
 test "with the last head off, a slip waits once the others have read the word" {
@@ -415,14 +289,57 @@ test "with another head off, that slip is corrected at once" {
   expect track.read(7, [:skip(74)]) == Mended { data: 12648430, correction: -1 }
 }
 
-test "every three slips in a row are mended with a head off, even if a slip was waiting" {
-  (data_bits, max_run, heads, spacing) = each((3, 2, 3, 2), (1, 3, 3, 12), (3, 4, 4, 2))
-  var track = Track.new(Layout.new(data_bits, max_run, heads, spacing), 3)
-  track.shift(each(-1..=1))
-  track.switch_off_head(each(0..heads))
-  index = each(0..3)
-  for stored in 0..=track.layout.max_data() {
-    track.write(index, stored)
-    expect_good_reads(edit track, index, stored, 3)
+// Refused reads.
+
+test "with any slips, a read gives just what the heads' readings are mended to" (
+  data_bits: DataBits,
+  spacing: Spacing,
+  number: u64,
+  offset: Near,
+  pass: DrawnPass,
+) {
+  layout = Layout.new(data_bits, spacing, 2, spacing)
+  data = model.fit(number, data_bits)
+  tape = model.tape([layout.encode(data), layout.encode(0)], layout.word_size())
+  (slips, faults) = (slips_for(layout, pass), faults_for(layout, pass))
+  readings = model.sweep(tape, offset, layout.word_size() + 3, 2, spacing, faults)
+  expected: Mended? = layout.mend(readings) catch :beyond_repair { none }
+
+  var track = track_of(layout, [data, 0], offset)
+  mended: Mended? = track.read(0, slips) catch :beyond_repair { none }
+  expect mended == expected
+  expect track.offset == offset + faults.sum(fault => fault.extra) + (expected?.correction else 0)
+}
+
+test "two slips the same way are refused, and leave the track where they put it" (data: u64) {
+  var track = Track.new(Layout.new(64, 6, 2, 6), 1)
+  track.write(0, data)
+  expect track.read(0, [:skip(20), :skip(40)]) fails :beyond_repair
+  expect track.offset == 2
+
+  track.shift(-2)
+  expect track.read(0) == Mended { data, correction: 0 }
+}
+
+test "a refused read makes the track lost, and a mended one doesn't" {
+  var track = sample_track()
+  expect not track.is_lost
+  expect track.read(7, [:skip(30)]) succeeds
+  expect not track.is_lost
+  expect track.read(7, [:skip(20), :skip(40)]) fails :beyond_repair
+  expect track.is_lost
+}
+
+test "writing, sensing, moving and good reads leave a track as lost as it was" {
+  var track = sample_track()
+  was_lost = each(false, true)
+  if was_lost {
+    expect track.read(7, [:skip(20), :skip(40)]) fails :beyond_repair
   }
+
+  expect track.read(7) == Mended { data: 12648430, correction: if was_lost { -2 } else { 0 } }
+  track.write(7, 5)
+  _ = track.sense(7, [:skip(20), :skip(40)])
+  track.shift(-2)
+  expect track.is_lost == was_lost
 }
