@@ -11,7 +11,7 @@ import ./tape { Tape }
 
 // A Homing and a separate tape.
 
-test "a homing, worked by hand" {
+test "a homing makes the moves that were worked out by hand" {
   // A word has 7 cells. The track is 3 ahead, so the first pass begins 12 cells before it does.
   var homing = Homing.new(Layout.new(3, 2, 2, 2), 5)
   expect homing.next_move == -15
@@ -22,14 +22,14 @@ test "a homing, worked by hand" {
   expect (homing.correction, homing.passes) == (-3, 2)
 }
 
-test "there has to be a reading for each head, and a pass without them doesn't count" {
+test "a homing needs a reading for each head, and a pass without them doesn't count" {
   var homing = Homing.new(Layout.new(8, 4, 3, 2), 5)
   before = homing
   expect homing.see(List.filled(each(0, 2, 4), Cells {})) fails :wrong_number_of_readings
   expect homing == before
 }
 
-test "a head that's off still has to have a reading" {
+test "a homing needs a reading even for a head that's off" {
   var layout = Layout.new(64, 6, 3, 6)
   layout.switch_off_head(each(0..3))
   var homing = Homing.new(layout, 5)
@@ -312,7 +312,7 @@ test "one of only two heads that's stuck at 0 can still mislead a homing, as REA
   expect (homing.status, tape.offset) == (:succeeded, 6)
 }
 
-test "so can a head that sticks at 1 partway through a pass" {
+test "a head that sticks at 1 partway through a pass can still mislead a homing" {
   layout = Layout.new(64, 6, 3, 6)
   var tape = tape_that_sticks(layout, 0)
   tape.stuck = (0, model.row("0".repeat(10) + "1".repeat(60)))

@@ -53,7 +53,7 @@ test "the advice on spacing counts one cell or several" {
 
 // Encoding.
 
-test "the sizes of words for 64 bits" {
+test "a word for 64 bits has the size that README.md gives for its run limit" {
   for (max_run, size) in [(2, 95), (3, 76), (4, 70), (5, 68), (6, 67), (64, 67), (66, 67)] {
     expect Layout.new(64, max_run, 2, max_run).word_size() == size
   }

@@ -59,7 +59,7 @@ test "a recovering read's index and count have to be in range, even if it's lost
   expect has_panicked == (index is -1 | 100 or homings == -1)
 }
 
-test "the longest reach is allowed" {
+test "a homing may have the longest reach" {
   var track = sample_track()
   track.shift(1 << 56)
   expect track.home(1 << 56).correction == -(1 << 56)

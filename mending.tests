@@ -137,19 +137,19 @@ fn is_ambiguous(data_bits: Int, max_run: Int, starts: [Int], extras: [Int]) -> B
   false
 }
 
-test "heads that were one cell closer couldn't tell two words apart" {
+test "heads one cell too close confuse two words after a single skip" {
   expect is_ambiguous(7, each(2..=4), starts: [0], extras: [1])
 }
 
 // With a limit of `data_bits` or more, closer heads could do. The owner chose to keep the rule.
-test "nor could they with any limit below the data size, once a slip is waiting" {
+test "heads one cell too close confuse two words at any limit below the data size, if slips wait" {
   data_bits = each(3..=10)
   expect is_ambiguous(data_bits, each(2..data_bits), starts: [-1, 0, 1], extras: [-1, 1])
 }
 
 // Readings that no slip explains.
 
-test "there has to be a reading for each head" {
+test "mending needs a reading for each head" {
   expect tightest(8, 4, 3)
     .mend(List.filled(each(0, 2, 4), Cells {})) fails :wrong_number_of_readings
 }

@@ -55,7 +55,7 @@ test "a recovering read needs a reach that's long enough" {
   expect (recovered.data, recovered.correction, recovered.homings) == (12648430, -1_000_000, 1)
 }
 
-test "a failed homing uses one up, and the next may succeed" {
+test "a recovering read counts a failed homing, and its next may succeed" {
   // With a reach of 0, homing fails in one pass from two cells ahead. The repeats bring it in line.
   var track = sample_track()
   slips: List<List<Slip>> = [[:skip(20), :skip(40)], [:repeat(74), :repeat(75)]]
@@ -65,7 +65,7 @@ test "a failed homing uses one up, and the next may succeed" {
     == Recovered { data: 12648430, correction: 0, passes: 5, homings: 2 }
 }
 
-test "a homing's correction stays, though the read after it is refused" {
+test "a recovering read keeps a homing's correction, though the read after it is refused" {
   var track = sample_track()
   slips: List<List<Slip>> = [[:skip(20), :skip(40)], [], [], [:repeat(20), :repeat(40)]]
   expect track.read_recovering(7, 2, 1, slips) fails StillLost { correction: -2, passes: 4 }
@@ -125,7 +125,7 @@ test "a recovering read that corrects two cells reads again, with the next pass'
     == Recovered { data: 12648430, correction: -1, passes: 1, homings: 0 }
 }
 
-test "a second correction of two cells is applied, and makes the track lost" {
+test "a recovering read applies a second correction of two cells, and the track is then lost" {
   var track = sample_track(word_7: 76, word_8: 0)
   slips: List<List<Slip>> = List.filled(2, [:skip(61), :skip(61)])
   expect track.read_recovering(7, 100, 0, slips) fails StillLost { correction: -4, passes: 2 }
@@ -167,7 +167,10 @@ test "from in line, no two slips in one pass make a recovering read of a short w
   for data in 0..=layout.max_data() { expect_no_pair_fools(layout, data) }
 }
 
-test "nor of a number of any size in a word of 64 bits" (number: u64, width: DataBits) {
+test "from in line, no two slips in one pass make a recovering read of a 64-bit word wrong" (
+  number: u64,
+  width: DataBits,
+) {
   expect_no_pair_fools(Layout.new(64, 6, 2, 6), model.fit(number, width))
 }
 

@@ -15,7 +15,7 @@ fn expect_round_trip(code: RunCode, data: u64) {
   expect model.longest_run([after_mark[0]] + after_mark) <= code.max_run
 }
 
-test "the code, worked by hand" {
+test "three bits are encoded as they were when worked by hand" {
   // The ties weigh 1, 1, 2, 3 and 5.
   code = RunCode.new(3, 2)
   words = ["1010101", "1100101", "1101101", "1101001", "1011001", "1101011", "1011011", "1010011"]
@@ -33,7 +33,7 @@ test "any data comes back from a word with no long run" (
   for _ in 0..20 { expect_round_trip(code, model.fit(rng.next(), data_bits)) }
 }
 
-test "a limit beyond the size of a word changes nothing more" {
+test "a run limit beyond the size of a word gives words of the usual size" {
   code = RunCode.new(64, Int.max_value())
   expect code.word_size == 67
   for data in [0, 1, u64.max_value()] { expect_round_trip(code, data) }
@@ -74,7 +74,7 @@ test "no shorter word could hold the data" {
   }
 }
 
-test "the word after the last is refused, though its runs are short enough" {
+test "the word for one more than the greatest number isn't decoded, though its runs are short" {
   max_run = each(2, 3, 6, 32)
   for data_bits in 1..=63 {
     narrow = RunCode.new(data_bits, max_run)

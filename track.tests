@@ -283,7 +283,7 @@ test "with the last head off, a slip waits once the others have read the word" {
   expect track.read(7) == Mended { data: 12648430, correction: -1 }
 }
 
-test "with another head off, that slip is corrected at once" {
+test "with the first or middle head off, a skip that only the last head sees doesn't wait" {
   var track = sample_track(heads: 3)
   track.switch_off_head(each(0, 1))
   expect track.read(7, [:skip(74)]) == Mended { data: 12648430, correction: -1 }
