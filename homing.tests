@@ -196,6 +196,26 @@ test "a failed homing leaves the track where it was and lost, until one succeeds
   expect track.offset == 0 and not track.is_lost
 }
 
+test "beyond its reach, a homing fails and leaves the track where it was, and lost" {
+  var track = sample_track(word_7: 0, word_8: 0)
+  (start, count) = each((150, 1), (1000, 5), (-1000, 5))
+  track.shift(start)
+  expect track.home(100) fails HomingFailed { passes } and passes == count
+  expect track.offset == start and track.is_lost
+}
+
+test "a homing can succeed from a little beyond its reach" {
+  var track = sample_track(word_7: 0, word_8: 0)
+  track.shift(-140)
+  expect track.home(100) == Homed { correction: 140, passes: 5 }
+  expect track.offset == 0 and not track.is_lost
+}
+
+test "a failed homing says why" {
+  expect "{HomingFailed { passes: 1 }}"
+    == "homing didn't find the track's first word within its reach"
+}
+
 test "a track with no words can't be homed" {
   var track = Track.new(Layout.new(64, 6, 2, 6), 0)
   start = each(0, 70)
@@ -263,6 +283,19 @@ test "a head that sticks at 1 fails a homing at once" {
   var tape = tape_that_sticks(layout, each(0..heads))
   homing = tape.home(layout, 100)
   expect (homing.status, homing.passes, tape.offset) == (:failed, 2, -70)
+}
+
+test "a homing goes by a head's samples, and ignores a lone 1 that's past the last of them" {
+  var homing = Homing.new(Layout.new(64, 6, 3, 6), 100)
+  homing.see([Cells {}; 3])
+  (reported, status, next_move, correction) = each(
+    ("1".repeat(128), HomingStatus.failed, 102, 0),
+    ("0".repeat(70) + "1", HomingStatus.needs_pass, 68, -34),
+    ("0".repeat(69) + "1", HomingStatus.succeeded, 68, -34),
+  )
+
+  homing.see([model.row(reported), Cells {}, Cells {}])
+  expect (homing.status, homing.next_move, homing.correction) == (status, next_move, correction)
 }
 
 test "a head that's stuck at 1 spoils a homing until it's switched off" {

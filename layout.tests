@@ -75,6 +75,11 @@ test "data that's too wide is refused, and isn't cut short" {
   expect byte.encode(256) fails TooWide { max_data: 255 }
 }
 
+test "the error for data that's too wide gives the greatest number" {
+  expect Layout.new(8, 6, 2, 6).encode(256) fails error
+    and "{error}" == "a word of this layout can't hold a number above 255"
+}
+
 test "a word of zeros is stored with no runs at all" {
   expect Layout.new(4, 3, 2, 3).encode(0) == model.row("1010101")
 }

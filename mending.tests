@@ -154,6 +154,11 @@ test "mending needs a reading for each head" {
     .mend(List.filled(each(0, 2, 4), Cells {})) fails :wrong_number_of_readings
 }
 
+test "the error for the wrong number of readings says so" {
+  expect tightest(64, 6, 2).mend([]) fails error
+    and "{error}" == "there has to be one reading for each head"
+}
+
 test "of all that two heads could report, just what one slip explains is accepted" {
   (data_bits, max_run, spacing) = each((2, 2, 2), (3, 2, 3), (3, 3, 3), (2, 4, 9))
   layout = Layout.new(data_bits, max_run, 2, spacing)

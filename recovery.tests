@@ -140,6 +140,40 @@ test "a recovering read homes if its second read corrects two cells too, or is r
   expect track.offset == 0 and not track.is_lost
 }
 
+test "after a discarded read and a refusal, a recovering read needs the reach for the refused slips" {
+  var track = sample_track(word_7: 76, word_8: 0), other = copy track
+  slips: List<List<Slip>> = [[:skip(61), :skip(61)], [:skip(20), :skip(40)]]
+  expect track.read_recovering(7, 0, 1, slips) fails StillLost { correction: -2, passes: 3 }
+  expect track.offset == 2 and track.is_lost
+
+  expect other.read_recovering(7, 2, 1, slips)
+    == Recovered { data: 76, correction: -4, passes: 5, homings: 1 }
+}
+
+test "a slip may wait in either of a recovering read's two reads" {
+  var track = sample_track(word_8: 0)
+  expect track.read_recovering(7, 100, 0, [[:skip(75)]])
+    == Recovered { data: 12648430, correction: 0, passes: 1, homings: 0 }
+  expect track.offset == 1
+
+  expect track.read_recovering(7, 100, 0, [[:skip(30)], [:repeat(75)]])
+    == Recovered { data: 12648430, correction: -2, passes: 2, homings: 0 }
+  expect track.offset == -1 and not track.is_lost
+}
+
+test "with the last head off, two late skips get past a plain read, and a recovering one corrects them" {
+  var track = sample_track(word_8: 0, heads: 3), all_on = copy track
+  slips: List<Slip> = [:skip(76), :skip(77)]
+  expect all_on.read(7, slips) fails :beyond_repair
+
+  track.switch_off_head(2)
+  expect track.read(7, slips) == Mended { data: 12648430, correction: 0 }
+  expect track.offset == 2 and not track.is_lost
+  expect track.read_recovering(7, 100, 0)
+    == Recovered { data: 12648430, correction: -2, passes: 2, homings: 0 }
+  expect track.offset == 0
+}
+
 test "after a homing, a recovering read may again discard one read" {
   var track = sample_track(word_7: 76, word_8: 0)
   twice: List<Slip> = [:skip(61), :skip(61)]

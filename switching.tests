@@ -160,3 +160,29 @@ test "switching a head off leaves a homing's answer as it was, once it has ended
   others.switch_off_head(0)
   expect homing == twin.home(others, 100)
 }
+
+// A Layout, and what was made from it.
+
+test "a layout and a homing refuse to switch a head off for the same reasons, in the same order" {
+  var layout = Layout.new(64, 6, 3, 3), homing = Homing.new(layout, 100)
+  expect layout.switch_off_head(0) fails :others_too_close
+  expect_refusal(edit homing, 0, :others_too_close)
+
+  layout.switch_off_head(1)
+  homing.switch_off_head(1)
+  expect layout.switch_off_head(0) fails :one_already_off
+  expect_refusal(edit homing, 0, :one_already_off)
+  expect layout.switch_off_head(3) fails :no_such_head
+  expect_refusal(edit homing, 3, :no_such_head)
+}
+
+test "switching a head off in a layout doesn't reach a track or a homing that was made from it" {
+  var layout = Layout.new(64, 6, 3, 6), homing = Homing.new(layout, 100)
+  track = Track.new(layout, 10)
+  layout.switch_off_head(0)
+  expect track.layout.off_head is none and homing.off_head is none
+
+  var tape = tape_that_sticks(layout, 0)
+  tape.finish(edit homing, layout)
+  expect (homing.status, homing.passes) == (:failed, 2)
+}
