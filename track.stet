@@ -264,20 +264,6 @@ pub fn Track.read_recovering(
 
   spec before = old self
 
-  // From this pass on, this is within the guarantee, if a first homing begins within reach.
-  spec first = if before.is_lost { 0 } else { 1 }
-  spec astray = (before.offset + total_drift(slips, first)).abs()
-  spec can_recover = max_homings > 0 and astray <= reach and slip_once_each(slips, first)
-
-  // Two discarded reads and a slip between them could move the track 5 cells before that homing.
-  spec has_room = before.is_lost or astray + 5 <= reach
-
-  // The track needs no homing. A second pass only matters if the first leaves it two cells out.
-  spec is_steady = not before.is_lost
-    and before.offset.abs() <= 1
-    and (slips.size == 0 or slips[0].size <= 1)
-    and (astray <= 1 or slips.size <= 1 or slips[1].size <= 1)
-
   claim 0 <= index < @size() and 0 <= reach <= 1 << 56 and max_homings >= 0  // No other call ends.
   claim terminates
   claim @is_lost == fails
@@ -285,8 +271,8 @@ pub fn Track.read_recovering(
     @is_moved(before, total_drift(slips, result.passes) + result.correction)
   }
 
-  claim if fails StillLost { correction: sum, passes: count } {
-    @is_moved(before, total_drift(slips, count) + sum)
+  claim if fails StillLost { correction, passes } {
+    @is_moved(before, total_drift(slips, passes) + correction)
   }
 
   claim Track.home.calls.size == if succeeds { result.homings } else { max_homings }
@@ -300,85 +286,105 @@ pub fn Track.read_recovering(
     last Track.read returned mended and mended.data == result.data and mended.correction.abs() <= 1
   }
 
-  claim if can_recover and (has_room or not began_with_discard()) {
+  // Within the guarantee, it returns what was stored. It only reads twice if the first pass leaves
+  // the track two cells out.
+  claim if before.needs_no_homing(slips) {
+    succeeds
+      and before.stored(index) == result.data
+      and 1 <= result.passes <= max(1, before.cells_out_after(slips, 1))
+      and result.homings == 0
+      and @offset.abs() <= 1
+  }
+
+  // One homing brings back a lost track that's within reach.
+  claim if before.is_lost and max_homings > 0 and before.can_home_after(0, reach, slips) {
+    succeeds and result.homings == 1 and before.stored(index) == result.data and @offset.abs() <= 1
+  }
+
+  // So it does if the first read loses the track, whatever that read's slips were.
+  claim if not before.is_lost
+      and max_homings > 0
+      and before.can_home_after(1, reach - discard_margin(), slips) {
     succeeds
       and result.homings <= 1
       and (result.homings == 0 or (before.stored(index) == result.data and @offset.abs() <= 1))
   }
 
-  claim if is_steady {
-    succeeds
-      and before.stored(index) == result.data
-      and 1 <= result.passes <= max(1, astray)
-      and result.homings == 0
-      and @offset.abs() <= 1
-  }
-
-  var correction = 0, passes = 0, homings = 0, has_discarded = false
+  var tally = Tally {}
   loop {
-    invariant 0 <= homings <= max_homings and passes >= 0 and Track.home.calls.size == homings
-    invariant @is_moved(before, total_drift(slips, passes) + correction)
-    invariant if has_discarded { not @is_lost }
-    invariant if homings == 0 {
-      passes == Int(has_discarded)
-        and Track.read.calls.size == passes
-        and correction.abs() == 2 * passes
-        and @is_lost == before.is_lost
-        and began_with_discard() == has_discarded
+    invariant 0 <= tally.homings <= max_homings and Track.home.calls.size == tally.homings
+    invariant tally.passes >= 0
+      and @is_moved(before, total_drift(slips, tally.passes) + tally.correction)
+
+    // The track is lost every time around, except perhaps the first.
+    invariant if tally.homings == 0 and @is_lost == before.is_lost {
+      tally == Tally {}
+    } else {
+      @is_lost
     }
 
-    invariant before.is_lost or homings == 0 or Track.read.calls.size > 0
-    invariant if homings > 0 and can_recover and (has_room or not began_with_discard()) {
-      homings == 1 and passes >= first and not @is_lost and @offset.abs() <= 1 - Int(has_discarded)
+    invariant before.is_lost or @is_lost == (Track.read.calls.size > 0)
+
+    // In the last three claims' cases, no homing is needed, or the first begins within reach.
+    invariant if before.needs_no_homing(slips) { not @is_lost }
+    invariant if before.is_lost and before.can_home_after(0, reach, slips) { tally.homings == 0 }
+    invariant if @is_lost
+        and not before.is_lost
+        and before.can_home_after(1, reach - discard_margin(), slips) {
+      tally.homings == 0 and tally.passes >= 1 and @offset.abs() <= reach
     }
 
-    invariant if is_steady {
-      homings == 0 and (not has_discarded or (astray == 2 and @offset == 0))
-    }
+    decreases max_homings - tally.homings + Int(not @is_lost)
 
-    // Neither sum can overflow before a second homing, which `recover_within_reach` relies on.
-    invariant homings > 1
-      or (correction.abs() <= (1 << 60) + 4 + 2 * Int(has_discarded)
-        and passes <= (1 << 60) + Int(has_discarded))
-    decreases 2 * (max_homings - homings) + 1 - Int(has_discarded)
-
-    if not @is_lost {
-      attempt: Mended? = @read(index, slips_in_pass(slips, passes)) catch _ { none }
-      passes += 1
-      if attempt is some(mended) {
-        correction += mended.correction
-        if mended.correction.abs() <= 1 {
-          return Recovered { data: mended.data, correction, passes, homings }
-        }
-
-        // Two slips can look just like another word, read with one slip after a slip that waited.
-        if not has_discarded {
-          has_discarded = true
-          continue
-        }
-
-        @is_lost = true
+    if @is_lost {
+      if tally.homings == max_homings {
+        fail StillLost { correction: tally.correction, passes: tally.passes }
       }
+
+      @try_homing(reach, slips, edit tally)
     }
 
-    has_discarded = false
-    if homings == max_homings { fail StillLost { correction, passes } }
-    homings += 1
-    homed = @home(reach, slips[min(passes, slips.size)..]) catch failed {
-      Homed { correction: 0, passes: failed.passes }
+    if not @is_lost and @read_word(index, slips, edit tally) is some(data) {
+      return tally.recovered(data)
     }
-
-    proof drifts_add_up(slips, passes, homed.passes)
-    correction += homed.correction
-    passes += homed.passes
   }
 }
 
-// Whether a recovering read's first plain read corrected two cells.
-spec fn began_with_discard() -> Bool {
-  Track.read.calls.size > 0
-    and Track.read.calls[0].result is some(mended)
-    and mended.correction.abs() == 2
+// What a recovering read has done so far. The next pass has the slips in `slips[passes]`.
+data Tally { correction: Int = 0, passes: Int = 0, homings: Int = 0 }
+
+fn Tally.recovered(self, data: u64) -> Recovered {
+  Recovered { data, correction: @correction, passes: @passes, homings: @homings }
+}
+
+// Returns a word's data, or none if the track is now lost. A read that corrects two cells is
+// discarded, since two slips can look just like another word that's read with one slip after a slip
+// that waited. Without `inline` here and below, a recovering read is about 3% slower.
+inline fn Track.read_word(edit self, index: Int, slips: [List<Slip>], edit tally: Tally) -> u64? {
+  for _ in 0..2 {
+    own = slips_in_pass(slips, tally.passes)
+    tally.passes += 1
+    mended = @read(index, own) catch _ { return none }
+    tally.correction += mended.correction
+    if mended.correction.abs() <= 1 { return mended.data }
+  }
+
+  @is_lost = true
+  none
+}
+
+// Makes one of a recovering read's homings. If it fails, the track is still lost.
+inline fn Track.try_homing(edit self, reach: Int, slips: [List<Slip>], edit tally: Tally) {
+  tally.homings += 1
+  homed = @home(reach, slips[min(tally.passes, slips.size)..]) catch failed {
+    proof drifts_add_up(slips, tally.passes, failed.passes)
+    tally.passes += failed.passes
+    return
+  }
+
+  proof drifts_add_up(slips, tally.passes, homed.passes)
+  tally.passes += homed.passes
+  tally.correction += homed.correction
 }
 
 fn slips_in_pass(slips: [List<Slip>], pass: Int) -> [Slip] {
@@ -494,6 +500,35 @@ pub spec fn total_drift(slips: [List<Slip>], passes: Int) -> Int {
   if passes <= 0 { return 0 }
   total_drift(slips, passes - 1)
     + if passes <= slips.size { drift(slips[passes - 1], Int.max_value()) } else { 0 }
+}
+
+// How far out of line the slips of the first passes would leave the track, with no correction.
+spec fn Track.cells_out_after(self, slips: [List<Slip>], passes: Int) -> Int {
+  (@offset + total_drift(slips, passes)).abs()
+}
+
+// Whether a recovering read is within the guarantee from the start. Its second pass only matters if
+// the first leaves the track two cells out.
+spec fn Track.needs_no_homing(self, slips: [List<Slip>]) -> Bool {
+  not @is_lost
+    and @offset.abs() <= 1
+    and (slips.size == 0 or slips[0].size <= 1)
+    and (@cells_out_after(slips, 1) <= 1 or slips.size <= 1 or slips[1].size <= 1)
+}
+
+// Whether the slips of the first passes leave the track within reach, and no later pass slips
+// twice.
+spec fn Track.can_home_after(self, passes: Int, reach: Int, slips: [List<Slip>]) -> Bool {
+  @cells_out_after(slips, passes) <= reach and slip_once_each(slips, passes)
+}
+
+// How much farther a recovering read may move the track before its first homing. If its first read
+// is discarded, that one and the next may correct 2 cells each, and the next may slip by 1.
+spec fn discard_margin() -> Int {
+  began_with_discard = Track.read.calls.size > 0
+    and Track.read.calls[0].result is some(mended)
+    and mended.correction.abs() == 2
+  if began_with_discard { 2 + 2 + 1 } else { 0 }
 }
 
 // Whether every pass from this one on has one slip or none.
