@@ -12,7 +12,8 @@
 // Nor is any pass all 1s, since it takes in a blank. A head that says otherwise is stuck at 1.
 
 import ./cells { Cells, Place, is_set }
-import ./layout { Layout, ReadError, SwitchError, switch_refusal }
+import ./heads { Heads, SwitchError }
+import ./layout { Layout, ReadError }
 import ./run_code { WordSize }
 
 pub const max_reach = 1 << 56
@@ -24,10 +25,9 @@ pub type HomingStatus = needs_pass | succeeded | failed
 pub type Homing {
   // These are from the layout, whose tables are too large to copy for each homing.
   word_size: WordSize,
-  max_run: Int,
-  heads: Int,
-  spacing: Size,
-  // The head that this homing ignores, if any.
+  head_row: Heads,
+  // The head that this homing ignores, if any. It follows from `head_row`, and is kept since the
+  // package's users read it as a field.
   pub readonly off_head: Int?,
   reach: Size,
   pub readonly status: HomingStatus = :needs_pass,
@@ -38,6 +38,7 @@ pub type Homing {
   pub readonly correction: Int,
   pub readonly passes: Int = 0,
 }
+  claim @off_head == @head_row.off_head()
   claim 0 <= @passes <= 3 + 2 * @reach / @word_size
   claim @correction.abs() <= 1 << 60
   claim if @status == :failed { @correction == 0 }
@@ -58,9 +59,7 @@ pub fn Homing.new(layout: Layout, reach: Int) -> Homing {
   back = -(reach + layout.reading_size())
   Homing {
     word_size: layout.word_size(),
-    max_run: layout.max_run(),
-    heads: layout.heads,
-    spacing: layout.spacing,
+    head_row: layout.head_row,
     off_head: layout.off_head,
     reach,
     next_move: back,
@@ -74,8 +73,8 @@ pub fn Homing.see(edit self, readings: [Cells]) fails ReadError {
   require @status == :needs_pass
 
   claim never panics
-  claim (fails :wrong_number_of_readings) == (readings.size != @heads)
-  claim succeeds == (readings.size == @heads)
+  claim (fails :wrong_number_of_readings) == (readings.size != @head_row.count)
+  claim succeeds == (readings.size == @head_row.count)
   claim if fails { identical(self, old self) }
   claim if succeeds {
     @passes == old @passes + 1 and @correction == old @correction + @next_move
@@ -88,7 +87,7 @@ pub fn Homing.see(edit self, readings: [Cells]) fails ReadError {
     }
   }
 
-  if readings.size != @heads { fail :wrong_number_of_readings }
+  if readings.size != @head_row.count { fail :wrong_number_of_readings }
   blanks = fewest_blanks(readings, @off_head)
   is_blank = blanks >= @word_size + 3
   @passes += 1
@@ -111,15 +110,20 @@ pub fn Homing.see(edit self, readings: [Cells]) fails ReadError {
 // `Layout.switch_off_head` does, and then changes nothing.
 pub fn Homing.switch_off_head(edit self, head: Int) fails SwitchError {
   claim never panics
-  claim identical(self, if succeeds { Homing { ..old self, off_head: head } } else { old self })
+  claim if fails { identical(self, old self) }
+  claim if succeeds {
+    identical(self, Homing { ..old self, head_row: @head_row, off_head: head })
+      and @head_row.stands_like(old @head_row)
+  }
 
-  if switch_refusal(head, @heads, @spacing, @max_run, @off_head) is some(error) { fail error }
-  @off_head = head
+  @head_row.switch_off(head)
+  @off_head = @head_row.off_head()
 }
 
 // How many samples came before the first 1 that any head that's on saw, or 128 if none saw one.
 pub fn fewest_blanks(readings: [Cells], off_head: Int?) -> Place {
   claim every head, reading in readings { off_head == head or result <= reading.trailing_zeros() }
+
   claim result == 128
     or any head, reading in readings { off_head != head and result == reading.trailing_zeros() }
 
@@ -151,10 +155,5 @@ pub spec fn is_all_ones(reading: Cells, size: Int) -> Bool {
 fn max_passes(reach: Size, word_size: WordSize) -> Int { 3 + 2 * reach / word_size }
 
 pub spec fn Homing.is_for(self, layout: Layout, reach: Int) -> Bool {
-  @word_size == layout.word_size()
-    and @max_run == layout.max_run()
-    and @heads == layout.heads
-    and @spacing == layout.spacing
-    and @off_head == layout.off_head
-    and @reach == reach
+  @word_size == layout.word_size() and @head_row == layout.head_row and @reach == reach
 }

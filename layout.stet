@@ -3,30 +3,28 @@
 part proofs/layout
 
 import ./cells { Cells, is_set }
+import ./heads { Heads, SwitchError, max_span }
 import ./repair { Pass }
 import ./run_code { DataBits, RunCode, RunLimit, has_marks, has_no_run_over }
 
 pub type Layout {
   code: RunCode,
+  // Where the heads stand, and which is off. The fields below all follow from it.
+  internal readonly head_row: Heads,
+  // This is kept for speed. Working it out in each `mend` makes a read about 2% slower.
+  outer_heads: (Size, Size),
+  // These three are kept since the package's users read them as fields.
   pub readonly heads: Int,
   // The distance in cells from each head to the next.
   pub readonly spacing: Size,
   // The head that has been switched off, if any. Head 0 meets a word first.
   pub readonly off_head: Int? = none,
-  // The first and last heads that are on.
-  internal readonly leading: Size = 0,
-  internal readonly trailing: Size,
 }
-  claim @heads >= 2 and (@heads - 1) * @spacing <= max_span
-  claim if @off_head is some(head) { 0 <= head < @heads }
-  claim @leading == if @off_head == 0 { 1 } else { 0 }
-  claim @trailing == if @off_head == @heads - 1 { @heads - 2 } else { @heads - 1 }
+  claim @heads == @head_row.count and @spacing == @head_row.spacing
+  claim @off_head == @head_row.off_head() and @outer_heads == @head_row.outer()
 
-  // Every Layout can be mended: those two heads never slip inside the same run.
-  claim @leading < @trailing < @heads and @code.max_run <= (@trailing - @leading) * @spacing
-
-// The distance from the first head to the last is a Size, like the length of anything in memory.
-const max_span = 1 << 56
+  // So every Layout can be mended.
+  claim @head_row.least_span == @code.max_run
 
 pub type SetupError =
   | data_bits_out_of_range
@@ -43,23 +41,6 @@ SetupError is Shown {
       :too_few_heads => "it takes at least 2 heads to repair a slip"
       :spacing_too_small(least) => "the heads have to be at least {least.with_noun("cell")} apart"
       :span_too_large => "the first and last heads can't be more than 2^56 cells apart"
-    }
-  }
-}
-
-pub type SwitchError =
-  | no_such_head
-  | only_two_heads
-  | one_already_off
-  | others_too_close  // The heads that would be left don't span the run limit.
-
-SwitchError is Shown {
-  fn text(self) -> Text {
-    match self {
-      :no_such_head => "there's no head with that number"
-      :only_two_heads => "there are only 2 heads, and it takes both to repair a slip"
-      :one_already_off => "a head is off already, and only one can be"
-      :others_too_close => "the other heads are too close together to repair a slip"
     }
   }
 }
@@ -131,7 +112,8 @@ pub fn Layout.new(data_bits: Int, max_run: Int, heads: Int, spacing: Int) -> Lay
   least = max_run.ceil_div(heads - 1)
   if i128(heads - 1) * max(spacing, least) > max_span { fail :span_too_large }
   if spacing < least { fail :spacing_too_small(least) }
-  Layout { code: RunCode.new(bits, limit), heads, spacing, trailing: heads - 1 }
+  head_row = Heads.new(heads, spacing, limit)
+  Layout { code: RunCode.new(bits, limit), head_row, outer_heads: head_row.outer(), heads, spacing }
 }
 
 // The conditions that README.md gives for a layout.
@@ -155,26 +137,8 @@ pub fn Layout.switch_off_head(edit self, head: Int) fails SwitchError {
   claim if fails :one_already_off { before.off_head is not none }
   claim if fails :others_too_close { @span_without(head) < @max_run() }
 
-  if switch_refusal(head, @heads, @spacing, @code.max_run, @off_head) is some(error) { fail error }
-  @off_head = head
-  @leading = if head == 0 { 1 } else { 0 }
-  @trailing = if head == @heads - 1 { head - 1 } else { @heads - 1 }
-}
-
-// Why a head can't be switched off, in a Layout or a Homing that has these fields.
-pub fn switch_refusal(
-  head: Int,
-  heads: Int,
-  spacing: Size,
-  max_run: Int,
-  off_head: Int?,
-) -> SwitchError? {
-  if not 0 <= head < heads { return :no_such_head }
-  if heads == 2 { return :only_two_heads }
-  if off_head is not none { return :one_already_off }
-  gaps = if head == 0 or head == heads - 1 { heads - 2 } else { heads - 1 }
-  if i128(gaps) * spacing < max_run { return :others_too_close }
-  none
+  @head_row.switch_off(head)
+  (@off_head, @outer_heads) = (@head_row.off_head(), @head_row.outer())
 }
 
 // The conditions that README.md gives for switching a head off.
@@ -263,8 +227,10 @@ pub fn Layout.mend(self, readings: [Cells]) -> Mended fails ReadError {
   }
 
   if readings.size != @heads { fail :wrong_number_of_readings }
-  pass = repair.pass_shown(readings[@leading], readings[@trailing], @reading_size())
+  (leading, trailing) = @outer_heads
+  pass = repair.pass_shown(readings[leading], readings[trailing], @reading_size())
     else fail :beyond_repair
+  prove (readings.size - 1) * @spacing <= max_span  // So no head's delay overflows.
   if not pass.explains(readings, @spacing, @off_head) { fail :beyond_repair }
   data = @decode(pass.word) else fail :beyond_repair
   Mended { data, correction: -(pass.start + pass.slip) }

@@ -1,8 +1,9 @@
 // The package's main guarantees, as proofs. Its users can't import this file.
 
 import ./cells { Cells }
+import ./heads { SwitchError }
 import ./homing { Homing, HomingStatus }
-import ./layout { Layout, Mended, SwitchError, slip_is_mended }
+import ./layout { Layout, Mended, slip_is_mended }
 import ./repair { Pass }
 import ./track { Homed, Recovered, Slip, Track, drift, first_mark_is_seen }
 
@@ -103,7 +104,9 @@ pub fn mend_one_slip(
   proved require 0 <= shift < layout.shifts_per_read()
     and pass.gives(readings, layout.spacing, layout.off_head, shift)
 
-  spec delay = layout.trailing * layout.spacing
+  // The last head that's on takes its first sample after this shift.
+  spec delay =
+    layout.spacing * (layout.heads - if layout.off_head == layout.heads - 1 { 2 } else { 1 })
 
   claim succeeds and result.data == data
 

@@ -3,6 +3,7 @@
 pub module
 
 import ./cells
+import ./heads
 import ./homing
 import ./layout
 import ./track
@@ -21,6 +22,6 @@ pub type Recovered = track.Recovered
 pub type SetupError = layout.SetupError
 pub type Slip = track.Slip
 pub type StillLost = track.StillLost
-pub type SwitchError = layout.SwitchError
+pub type SwitchError = heads.SwitchError
 pub type TooWide = layout.TooWide
 pub type Track = track.Track

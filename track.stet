@@ -9,8 +9,9 @@ part proofs/track, proofs/homing
 
 import u128
 import ./cells { Cells, is_set }
+import ./heads { SwitchError }
 import ./homing { Homing, fewest_blanks, is_all_ones, max_reach }
-import ./layout { Layout, Mended, ReadError, SwitchError, TooWide, slip_is_mended }
+import ./layout { Layout, Mended, ReadError, TooWide, slip_is_mended }
 import ./repair { Pass }
 
 // A shift that goes wrong. It has that shift's number, from 0 to below `shifts_per_read()`.

@@ -4,7 +4,8 @@ part of layout
 
 // Any single skip or repeat is mended, in any shift, in any word that `decode` accepts.
 pub proof fn slip_is_mended(layout: Layout, pass: Pass, data: u64, readings: [Cells], shift: Int) {
-  spec early = shift - layout.trailing * layout.spacing
+  spec (leading, trailing) = (layout.outer_heads.0, layout.outer_heads.1)
+  spec early = shift - trailing * layout.spacing
 
   require layout.decode(pass.word) == data
   require pass.size == layout.reading_size(), readings.size == layout.heads <= 1 << 48
@@ -17,7 +18,7 @@ pub proof fn slip_is_mended(layout: Layout, pass: Pass, data: u64, readings: [Ce
   // To the heads that are on, a slip after their last sample is no slip at all, and one before
   // their first sample is as if it came just then.
   spec seen = if early < pass.size { pass } else { Pass { ..pass, slip: 0 } }
-  spec begins = layout.leading * layout.spacing
+  spec begins = leading * layout.spacing
   spec seen_at = if early < pass.size { max(shift, begins) } else { begins }
 
   seen_slip_is_mended(layout, seen, data, readings, seen_at)
@@ -26,8 +27,9 @@ pub proof fn slip_is_mended(layout: Layout, pass: Pass, data: u64, readings: [Ce
 // The same, for a slip that comes between the leading head's first sample and the trailing head's
 // last.
 proof fn seen_slip_is_mended(layout: Layout, pass: Pass, data: u64, readings: [Cells], shift: Int) {
-  spec early = shift - layout.trailing * layout.spacing
-  spec late = shift - layout.leading * layout.spacing
+  spec (leading, trailing) = (layout.outer_heads.0, layout.outer_heads.1)
+  spec early = shift - trailing * layout.spacing
+  spec late = shift - leading * layout.spacing
 
   require layout.decode(pass.word) == data
   require pass.size == layout.reading_size(), readings.size == layout.heads <= 1 << 48
@@ -38,7 +40,7 @@ proof fn seen_slip_is_mended(layout: Layout, pass: Pass, data: u64, readings: [C
     and mended.correction == -pass.start - if pass.waits(early) { 0 } else { pass.slip }
 
   cells_change(Pass { ..pass, has_next: false }, layout.max_run(), early, late)
-  repair.pass_is_shown(pass, readings[layout.leading], readings[layout.trailing], early, late)
+  repair.pass_is_shown(pass, readings[leading], readings[trailing], early, late)
   prove every head, reading in readings {
     layout.off_head == head
       or repair.as_seen(pass, early, late).is_reading(reading, shift - head * layout.spacing)
