@@ -13,7 +13,7 @@
 
 import ./cells { Cells, Place, is_set }
 import ./heads { Heads, SwitchError }
-import ./layout { Layout, ReadError }
+import ./layout { Layout, ReadError, reading_size_for }
 import ./run_code { WordSize }
 
 pub const max_reach = 1 << 56
@@ -88,14 +88,15 @@ pub fn Homing.see(edit self, readings: [Cells]) fails ReadError {
   }
 
   if readings.size != @head_row.count { fail :wrong_number_of_readings }
+  reading_size = reading_size_for(@word_size)
   blanks = fewest_blanks(readings, @off_head)
-  is_blank = blanks >= @word_size + 3
+  is_blank = blanks >= reading_size
   @passes += 1
   if is_blank and @passes < max_passes(@reach, @word_size) {
     // After a skip, a longer step could bring the start mark to the first sample, where a second
     // skip would hide it from every head.
     @next_move = @word_size + 1
-  } else if not is_blank and @passes > 1 and not has_all_ones(readings, @off_head, @word_size + 3) {
+  } else if not is_blank and @passes > 1 and not has_all_ones(readings, @off_head, reading_size) {
     @status = :succeeded
     @next_move = blanks - 1  // In line, one blank comes before the word.
   } else {

@@ -4,8 +4,8 @@ part proofs/layout
 
 import ./cells { Cells, is_set }
 import ./heads { Heads, SwitchError, max_span }
-import ./repair { Pass }
-import ./run_code { DataBits, RunCode, RunLimit, has_marks, has_no_run_over }
+import ./repair { Pass, ReadingSize }
+import ./run_code { DataBits, RunCode, RunLimit, WordSize, has_marks, has_no_run_over }
 
 pub type Layout {
   code: RunCode,
@@ -166,7 +166,9 @@ pub fn Layout.word_size(self) -> Size { @code.word_size }
 
 // The number of samples that each head takes of a word: a blank, the word and two more blanks. It's
 // also the distance from one word to the next.
-pub fn Layout.reading_size(self) -> Size { @code.word_size + 3 }
+pub fn Layout.reading_size(self) -> Size { reading_size_for(@code.word_size) }
+
+pub fn reading_size_for(word_size: WordSize) -> ReadingSize { word_size + 3 }
 
 // The number of shifts that it takes for every head to read a word, even one that's off.
 pub fn Layout.shifts_per_read(self) -> Int { @reading_size() + (@heads - 1) * @spacing }

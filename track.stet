@@ -168,10 +168,9 @@ pub fn Track.read(edit self, index: Int, slips: [Slip] = []) -> Mended fails Rea
 }
 
 // Slides a word past the heads, and returns what each of them saw. The track is left as far out of
-// line as the slips put it.
+// line as the slips put it. It panics unless each shift number is below `shifts_per_read()`.
 pub fn Track.sense(edit self, index: Int, slips: [Slip] = []) -> List<Cells> {
   require 0 <= index < @size()
-  require slips.all(slip => slip.shift_number() < @layout.shifts_per_read())
 
   spec before = old self
 
@@ -233,10 +232,6 @@ pub fn Track.home(edit self, reach: Int, slips: [List<Slip>] = []) -> Homed fail
     decreases most_passes - homing.passes
 
     own = slips_in_pass(slips, homing.passes)
-    if own.any(slip => slip.shift_number() >= @layout.shifts_per_read()) {
-      panic("a slip's shift number has to be below shifts_per_read()")
-    }
-
     spec earlier = self
     readings = @sweep(0, homing.correction, own)
     proof first_mark_is_seen(earlier, homing.correction, own, readings, silent: none)
@@ -393,8 +388,11 @@ fn slips_in_pass(slips: [List<Slip>], pass: Int) -> [Slip] {
 }
 
 // Makes a pass that begins `ahead` cells past this word. Only its slips are added to the offset.
+// Every read and every homing has its shift numbers checked here.
+// allow(slow-guard): a pass sorts and applies each slip anyway, so checking it adds little.
 inline fn Track.sweep(edit self, index: Int, ahead: Int, slips: [Slip]) -> List<Cells> {
   require 0 <= index <= @size()
+  require slips.all(slip => slip.shift_number() < @layout.shifts_per_read())
 
   spec before = old self
 
