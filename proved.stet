@@ -5,7 +5,10 @@ import ./heads { SwitchError }
 import ./homing { Homing, HomingStatus }
 import ./layout { Layout, Mended, slip_is_mended }
 import ./repair { Pass }
-import ./track { Homed, Recovered, Slip, Track, drift, first_mark_is_seen }
+import ./track {
+  Homed, Recovered, Slip, Track, drift, first_mark_is_seen, no_reading_is_all_ones,
+  one_slip_drifts_one_cell,
+}
 
 pub type Use = write(Int, u64) | read(Int) | read_with_slip(Int, Slip) | switch_off(Int)
 
@@ -268,12 +271,14 @@ pub fn home_with_stuck_head(
       readings[stuck.head] = if stuck.is_at_one { cells.ones(size) } else { Cells {} }
     }
 
-    proof if not has_stuck or homing.off_head == stuck.head {
-      first_mark_is_seen(earlier, 0, own, readings, silent: none)
-    } else if stuck.is_at_one {
+    spec is_heard_stuck = has_stuck and homing.off_head != stuck.head
+    spec silent = if is_heard_stuck { stuck.head } else { none }
+    proof if is_heard_stuck and stuck.is_at_one {
       cells.ones_cells(size)
     } else {
-      first_mark_is_seen(earlier, 0, own, readings, silent: stuck.head)
+      one_slip_drifts_one_cell(own)
+      no_reading_is_all_ones(earlier, 0, own, readings, silent)
+      first_mark_is_seen(earlier, 0, own, readings, silent)
     }
 
     homing.see(readings)

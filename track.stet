@@ -5,7 +5,7 @@
 // long as the slot should be under it. So shift t of a read should bring cell t - h * spacing to
 // head h.
 
-part proofs/track, proofs/homing
+part proofs/track, proofs/track_homing
 
 import u128
 import ./cells { Cells, is_set }
@@ -234,7 +234,14 @@ pub fn Track.home(edit self, reach: Int, slips: [List<Slip>] = []) -> Homed fail
     own = slips_in_pass(slips, homing.passes)
     spec earlier = self
     readings = @sweep(0, homing.correction, own)
-    proof first_mark_is_seen(earlier, homing.correction, own, readings, silent: none)
+    proof if @size() == 0 {
+      empty_track_is_blank(earlier, homing.correction, own, readings)
+    } else if own.size <= 1 {
+      one_slip_drifts_one_cell(own)
+      no_reading_is_all_ones(earlier, homing.correction, own, readings, silent: none)
+      first_mark_is_seen(earlier, homing.correction, own, readings, silent: none)
+    }
+
     homing.see(readings) catch _ { panic("a pass gives one reading for each head") }
   }
 

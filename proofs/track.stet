@@ -1,4 +1,4 @@
-// Why the simulated heads see what the proof of the repair assumes.
+// How slips add up, and why the simulated heads see what the proof of the repair assumes.
 
 part of track
 
@@ -112,6 +112,21 @@ proof fn slip_is_spliced(
 proof fn order_is_ignored(a: [Slip], b: [Slip]) {
   require is_permutation(a, b)
   claim every shift: Int { drift(a, shift) == drift(b, shift) }
+}
+
+pub proof fn one_slip_drifts_one_cell(slips: [Slip]) {
+  require slips.size <= 1
+  claim drift(slips, Int.max_value()).abs() <= slips.size
+}
+
+proof fn drifts_add_up(slips: [List<Slip>], done: Int, more: Int) {
+  require done >= 0, more >= 0
+  decreases more
+
+  claim total_drift(slips, done + more)
+    == total_drift(slips, done) + total_drift(slips[min(done, slips.size)..], more)
+
+  if more > 0 { drifts_add_up(slips, done, more - 1) }
 }
 
 // Within two cells of a slot, there's nothing but its word and the next word's start mark.

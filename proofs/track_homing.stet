@@ -1,5 +1,5 @@
-// Why homing finds the first word's start mark. Places count from the blank before that word, so
-// the mark is at place 1.
+// Why homing a Track finds the first word's start mark. Places count from the blank before that
+// word, so the mark is at place 1.
 
 part of track
 
@@ -94,8 +94,64 @@ spec fn working_head(layout: Layout, silent: Int?, from: Int) -> Int {
   if layout.off_head != from + 1 and silent != from + 1 { from + 1 } else { from + 2 }
 }
 
-// What the first 1 that any head sees says about where a pass began. If three or more heads are on,
-// one may be `silent`, and report only 0s.
+// Whether the heads that are on gave these readings, in a pass that began `ahead` cells past the
+// first word. One of them may be `silent`, and report only 0s.
+pub spec fn Track.gives_readings(
+  self,
+  readings: [Cells],
+  ahead: Int,
+  slips: [Slip],
+  silent: Int?,
+) -> Bool {
+  readings.size == @layout.heads <= 1 << 48 and every head, reading in readings {
+    @layout.off_head == head
+      or if silent == head {
+        reading == u128.zero
+      } else {
+        @is_reading(reading, 0, ahead, slips, head * @layout.spacing)
+      }
+  }
+}
+
+// So a working head is never taken to be stuck at 1.
+pub proof fn no_reading_is_all_ones(
+  track: Track,
+  ahead: Int,
+  slips: [Slip],
+  readings: [Cells],
+  silent: Int?,
+) {
+  spec layout = track.layout
+
+  require slips.size <= 1, track.gives_readings(readings, ahead, slips, silent)
+
+  claim every head, reading in readings {
+    layout.off_head == head or not is_all_ones(reading, layout.word_size() + 3)
+  } by {
+    cells.first_set_cell(reading)
+    if layout.off_head != head and silent != head {
+      blank_is_seen(track, ahead, slips, reading, head * layout.spacing)
+    }
+  }
+}
+
+proof fn empty_track_is_blank(track: Track, ahead: Int, slips: [Slip], readings: [Cells]) {
+  spec size = track.layout.word_size() + 3
+
+  require track.slots.size == 0, track.gives_readings(readings, ahead, slips, none)
+
+  claim fewest_blanks(readings, track.layout.off_head) >= size
+
+  ends_are_blank(track)
+  prove every head, reading in readings {
+    track.layout.off_head == head or reading.trailing_zeros() >= size
+  } by {
+    cells.first_set_cell(reading)
+  }
+}
+
+// What the first 1 that any head sees says about where a pass began. A head may only be silent if
+// three or more are on.
 pub proof fn first_mark_is_seen(
   track: Track,
   ahead: Int,
@@ -109,58 +165,35 @@ pub proof fn first_mark_is_seen(
   spec extra = drift(slips, Int.max_value())
   spec blanks = fewest_blanks(readings, layout.off_head)
 
-  require readings.size == layout.heads <= 1 << 48
+  require slips.size <= 1,
+    track.slots.size > 0,
+    track.gives_readings(readings, ahead, slips, silent)
   require silent is none or layout.heads >= if layout.off_head is none { 3 } else { 4 }
-  require every head, reading in readings {
-    layout.off_head == head
-      or if silent == head {
-        reading == u128.zero
-      } else {
-        track.is_reading(reading, 0, ahead, slips, head * layout.spacing)
-      }
-  }
 
-  claim track.slots.size > 0 or blanks >= size
-  claim if slips.size <= 1 { extra.abs() <= slips.size }
-  claim every head, reading in readings {
-    if slips.size <= 1 and layout.off_head != head { not is_all_ones(reading, size) }
-  } by {
-    cells.first_set_cell(reading)
-    if slips.size <= 1 and layout.off_head != head and silent != head {
-      blank_is_seen(track, ahead, slips, reading, head * layout.spacing)
-    }
-  }
-
-  claim if slips.size <= 1 and track.slots.size > 0 {
-    if blanks >= size {
-      place + extra + size - 2 <= 0 or place >= track.last_mark()
-    } else {
-      1 - size <= place <= track.last_mark() + 1
-        and (place > 0 or (place + extra + blanks - 1).abs() <= slips.size)
-    }
+  claim if blanks >= size {
+    place + extra + size - 2 <= 0 or place >= track.last_mark()
+  } else {
+    1 - size <= place <= track.last_mark() + 1
+      and (place > 0 or (place + extra + blanks - 1).abs() <= slips.size)
   }
 
   ends_are_blank(track)
+  one_slip_drifts_one_cell(slips)
   spec shift = if slips is [slip] { slip.shift_number() } else { 0 }
   prove every time: Int {
-    if slips.size <= 1 {
-      drift(slips, time) == if time < shift { 0 } else { extra }
-    }
+    drift(slips, time) == if time < shift { 0 } else { extra }
   }
 
   // No head sees a 1 that isn't there.
   prove every head, reading in readings {
     if layout.off_head != head and reading.trailing_zeros() == blanks < size {
-      track.slots.size > 0
-        and (slips.size > 1
-          or track.cell(0, place + blanks)
-          or track.cell(0, place + blanks + extra))
+      track.cell(0, place + blanks) or track.cell(0, place + blanks + extra)
     }
   } by {
     cells.first_set_cell(reading)
   }
 
-  if slips.size <= 1 and track.slots.size > 0 and place < track.last_mark() {
+  if place < track.last_mark() {
     spec first = working_head(layout, silent, 0)
     spec second = working_head(layout, silent, first + 1)
     prove second < layout.heads and first * layout.spacing < second * layout.spacing
@@ -178,14 +211,4 @@ pub proof fn first_mark_is_seen(
         or is_set(readings[second], at - extra)
     }
   }
-}
-
-proof fn drifts_add_up(slips: [List<Slip>], done: Int, more: Int) {
-  require done >= 0, more >= 0
-  decreases more
-
-  claim total_drift(slips, done + more)
-    == total_drift(slips, done) + total_drift(slips[min(done, slips.size)..], more)
-
-  if more > 0 { drifts_add_up(slips, done, more - 1) }
 }
