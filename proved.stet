@@ -308,8 +308,7 @@ pub fn mending_ignores_off_head(layout: Layout, readings: [Cells], others: [Cell
 // A pass has each head's reading, and another that the head that's off might have given.
 pub type HomingStep = pass(List<Cells>, Cells) | switch_off(Int)
 
-// Nor does it change anything about a homing, whenever that head was switched off. A homing
-// refuses to switch one off just when its layout would, and with the same error.
+// What a head reports changes nothing about a homing once it's off, whenever it was switched off.
 pub fn homing_ignores_off_head(take layout: Layout, reach: Int, steps: [HomingStep]) -> Bool {
   proved require 0 <= reach <= 1 << 56
 
@@ -321,21 +320,8 @@ pub fn homing_ignores_off_head(take layout: Layout, reach: Int, steps: [HomingSt
 
     match step {
       :switch_off(head) => {
-        expected: SwitchError? = {
-          layout.switch_off_head(head)
-          none
-        } catch error {
-          error
-        }
-
-        refusal: SwitchError? = {
-          homing.switch_off_head(head)
-          none
-        } catch error {
-          error
-        }
-
-        if refusal != expected { return false }
+        layout.switch_off_head(head) catch _ {}
+        homing.switch_off_head(head) catch _ {}
         twin.switch_off_head(head) catch _ {}
       }
       :pass(readings, reported) => {
@@ -349,4 +335,38 @@ pub fn homing_ignores_off_head(take layout: Layout, reach: Int, steps: [HomingSt
   }
 
   homing == twin
+}
+
+// After any passes and switches, a homing refuses to switch a head off just when its layout would,
+// and with the same error.
+pub fn homing_refuses_as_its_layout_does(
+  take layout: Layout,
+  reach: Int,
+  steps: [HomingStep],
+) -> Bool {
+  proved require 0 <= reach <= 1 << 56
+
+  claim result
+
+  var homing = Homing.new(layout, reach)
+  for step in steps {
+    invariant homing.is_for(layout, reach)
+
+    match step {
+      :switch_off(head) => {
+        expected = refusal_of(() => layout.switch_off_head(head))
+        if refusal_of(() => homing.switch_off_head(head)) != expected { return false }
+      }
+      :pass(readings, _) => if homing.status == :needs_pass {
+        homing.see(readings) catch _ {}
+      }
+    }
+  }
+
+  true
+}
+
+fn refusal_of(switch_off: fn() fails SwitchError) -> SwitchError? {
+  switch_off() catch error { return error }
+  none
 }
