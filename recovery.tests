@@ -305,6 +305,20 @@ test "three slips, or two after one that waited, can still fool a recovering rea
     == Recovered { data: 1, correction: -1, passes: 1, homings: 0 }
 }
 
+test "two slips in a pass of a homing can make a recovering read wrong, with the track not lost" {
+  var track = track_of(Layout.new(8, 6, 2, 6), [15, 66], 17)
+  expect track.read(0) fails :beyond_repair
+  expect track.read_recovering(0, 20, 3, [[], [:skip(6), :skip(11)]]).data == 47
+  expect track.offset.abs() == 6 and not track.is_lost
+}
+
+test "a recovering read can't tell that a track is a whole word out" {
+  var track = sample_track()
+  track.shift(70)
+  expect track.read_recovering(7, 100, 3)
+    == Recovered { data: 48879, correction: 0, passes: 1, homings: 0 }
+}
+
 test "after a skip that waited and a refusal, a read with no slip is wrong until the track is homed" {
   var track = sample_track(word_7: 22, word_8: 1)
   expect track.read(7, [:skip(75)]).data == 22

@@ -11,8 +11,9 @@ fn random_slip(edit rng: Rng, layout: Layout) -> Slip {
 
 // Each read is of the middle of three new numbers of this many bits, and begins `start` cells
 // ahead.
-fn tally_pairs(count: Int, bits: Int, start: Int) -> Tally {
-  layout = Layout.new(data_bits: 64, max_run: 6, heads: 2, spacing: 6)
+fn tally_pairs(count: Int, bits: Int, start: Int, heads: Int = 2, off_head: Int? = none) -> Tally {
+  var layout = Layout.new(data_bits: 64, max_run: 6, heads: heads, spacing: 6)
+  if off_head is some(head) { layout.switch_off_head(head) }
   var rng = random.new(1), track = Track.new(layout, 3), tally = Tally {}
   for _ in 0..count {
     numbers = List.filled_by(3, _ => rng.next() >> (64 - bits))
@@ -44,6 +45,12 @@ fn main() {
     Console.print("{count.with_commas()} pairs of slips, in numbers of {bits} bits")
     for start in -1..=1 {
       Console.print("  from an offset of {start}: {tally_pairs(count, bits, start)}")
+    }
+
+    Console.print("  three heads, all on: {tally_pairs(count, bits, 0, heads: 3)}")
+    for head in 0..3 {
+      tally = tally_pairs(count, bits, 0, heads: 3, off_head: head)
+      Console.print("  three heads, head {head} off: {tally}")
     }
   }
 }
