@@ -168,9 +168,11 @@ pub fn Track.read(edit self, index: Int, slips: [Slip] = []) -> Mended fails Rea
 }
 
 // Slides a word past the heads, and returns what each of them saw. The track is left as far out of
-// line as the slips put it. It panics unless each shift number is below `shifts_per_read()`.
+// line as the slips put it.
+// allow(slow-guard): a pass sorts and applies each slip anyway, so checking it adds little.
 pub fn Track.sense(edit self, index: Int, slips: [Slip] = []) -> List<Cells> {
   require 0 <= index < @size()
+  require are_shifts_of_a_read(slips, @layout)
 
   spec before = old self
 
@@ -233,7 +235,7 @@ pub fn Track.home(edit self, reach: Int, slips: [List<Slip>] = []) -> Homed fail
 
     own = slips_in_pass(slips, homing.passes)
     spec earlier = self
-    readings = @sweep(0, homing.correction, own)
+    readings = @sense_start(homing.correction, own)
     proof if @size() == 0 {
       empty_track_is_blank(earlier, homing.correction, own, readings)
     } else if own.size <= 1 {
@@ -394,12 +396,22 @@ fn slips_in_pass(slips: [List<Slip>], pass: Int) -> [Slip] {
   if pass < slips.size { slips[pass] } else { [] }
 }
 
+// Does for a homing what `sense` does for word 0, from `ahead` cells past it. A `require` on
+// `sweep` would serve both, but makes every read slower.
+// allow(slow-guard): it's the same check as in `sense`, and costs as little.
+inline fn Track.sense_start(edit self, ahead: Int, slips: [Slip]) -> List<Cells> {
+  require are_shifts_of_a_read(slips, @layout)
+
+  @sweep(0, ahead, slips)
+}
+
+inline fn are_shifts_of_a_read(slips: [Slip], layout: Layout) -> Bool {
+  slips.all(slip => slip.shift_number() < layout.shifts_per_read())
+}
+
 // Makes a pass that begins `ahead` cells past this word. Only its slips are added to the offset.
-// Every read and every homing has its shift numbers checked here.
-// allow(slow-guard): a pass sorts and applies each slip anyway, so checking it adds little.
 inline fn Track.sweep(edit self, index: Int, ahead: Int, slips: [Slip]) -> List<Cells> {
   require 0 <= index <= @size()
-  require slips.all(slip => slip.shift_number() < @layout.shifts_per_read())
 
   spec before = old self
 
