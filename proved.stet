@@ -5,10 +5,7 @@ import ./heads { SwitchError }
 import ./homing { Homing, HomingStatus }
 import ./layout { Layout, Mended, slip_is_mended }
 import ./repair { Pass }
-import ./track {
-  Homed, Recovered, Slip, Track, drift, first_mark_is_seen, no_reading_is_all_ones,
-  one_slip_drifts_one_cell,
-}
+import ./track { Homed, Recovered, Slip, Track, drift, first_mark_is_seen, no_reading_is_all_ones }
 
 pub type Use = write(Int, u64) | read(Int) | read_with_slip(Int, Slip) | switch_off(Int)
 
@@ -276,7 +273,6 @@ pub fn home_with_stuck_head(
     proof if is_heard_stuck and stuck.is_at_one {
       cells.ones_cells(size)
     } else {
-      one_slip_drifts_one_cell(own)
       no_reading_is_all_ones(earlier, 0, own, readings, silent)
       first_mark_is_seen(earlier, 0, own, readings, silent)
     }

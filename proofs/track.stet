@@ -114,7 +114,7 @@ proof fn order_is_ignored(a: [Slip], b: [Slip]) {
   claim every shift: Int { drift(a, shift) == drift(b, shift) }
 }
 
-pub proof fn one_slip_drifts_one_cell(slips: [Slip]) {
+proof fn one_slip_drifts_one_cell(slips: [Slip]) {
   require slips.size <= 1
   claim drift(slips, Int.max_value()).abs() <= slips.size
 }

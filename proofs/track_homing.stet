@@ -142,7 +142,6 @@ proof fn empty_track_is_blank(track: Track, ahead: Int, slips: [Slip], readings:
 
   claim fewest_blanks(readings, track.layout.off_head) >= size
 
-  ends_are_blank(track)
   prove every head, reading in readings {
     track.layout.off_head == head or reading.trailing_zeros() >= size
   } by {
@@ -197,8 +196,6 @@ pub proof fn first_mark_is_seen(
     spec first = working_head(layout, silent, 0)
     spec second = working_head(layout, silent, first + 1)
     prove second < layout.heads and first * layout.spacing < second * layout.spacing
-    prove track.is_reading(readings[first], 0, ahead, slips, first * layout.spacing)
-    prove track.is_reading(readings[second], 0, ahead, slips, second * layout.spacing)
     cells.first_set_cell(readings[first])
     cells.first_set_cell(readings[second])
     next_mark_is_near(track, place)
