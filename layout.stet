@@ -23,6 +23,10 @@ pub type Layout {
   claim @heads == @head_row.count and @spacing == @head_row.spacing
   claim @off_head == @head_row.off_head() and @outer_heads == @head_row.outer()
 
+  // This follows from `head_row`'s claims, but proofs that use the public fields are slow to find
+  // it.
+  claim @heads >= 2 and (@heads - 1) * @spacing <= max_span
+
   // So every Layout can be mended.
   claim @head_row.least_span == @code.max_run
 
@@ -232,7 +236,6 @@ pub fn Layout.mend(self, readings: [Cells]) -> Mended fails ReadError {
   (leading, trailing) = @outer_heads
   pass = repair.pass_shown(readings[leading], readings[trailing], @reading_size())
     else fail :beyond_repair
-  prove (readings.size - 1) * @spacing <= max_span  // So no head's delay overflows.
   if not pass.explains(readings, @spacing, @off_head) { fail :beyond_repair }
   data = @decode(pass.word) else fail :beyond_repair
   Mended { data, correction: -(pass.start + pass.slip) }
